@@ -1,0 +1,75 @@
+// Sets of tiles as bit masks. Tile a is bit 0, tile b is bit 1, and so on.
+
+pub const max_tiles = 26  // Each tile is named by a letter.
+
+pub type Tile = Int where 0 <= it < max_tiles
+pub type TileCount = Int where 1 <= it <= max_tiles
+pub type Tiles = u32
+
+pub inline fn bit(index: Int) -> u32 {
+  require 0 <= index < 32
+
+  u32(1) << index
+}
+
+pub inline fn has(mask: u32, index: Int) -> Bool {
+  require 0 <= index < 32
+
+  (mask >> index) & 1 == 1
+}
+
+pub inline fn lowest(mask: u32) -> u32 { mask & (0 -% mask) }
+
+pub inline fn is_single(mask: u32) -> Bool {
+  claim result == (mask.count_ones() == 1) by bits
+
+  mask != 0 and mask & (mask -% 1) == 0
+}
+
+// Whether an odd number of bits are set. Each step folds the mask in half, which keeps its parity.
+pub inline fn is_odd(mask: u32) -> Bool {
+  claim result == (mask.count_ones() % 2 == 1) by bits
+
+  var folded = mask ^ (mask >> 16)
+  folded ^= folded >> 8
+  folded ^= folded >> 4
+  folded ^= folded >> 2
+  folded ^= folded >> 1
+  folded & 1 == 1
+}
+
+// All the tiles in a row of this length.
+pub fn row_of(count: TileCount) -> Tiles { bit(count) - 1 }
+
+// The positions of the bits that are set, lowest first.
+pub fn members(mask: u32) -> List<Int> {
+  var found = List<Int>(), left = mask
+  while left != 0 {
+    found.push(left.trailing_zeros())
+    left &= left - 1
+  }
+
+  found
+}
+
+pub fn letter(tile: Tile) -> Text { "{Char(u8('a' + tile))}" }
+
+// Reads letters and ranges in any order, such as "abd", "a b d" or "a-d, g".
+pub fn parse(text: Str) -> Tiles? {
+  var tiles: Tiles = 0
+  for word in text.replace(",", " ").words() {
+    var at = 0
+    while at < word.size {
+      is_range = word.get(at + 1) == '-'
+      first = try parse_letter(word[at])
+      last = if is_range { try parse_letter(try word.get(at + 2)) } else { first }
+      if last < first { return none }
+      tiles |= bit(last + 1) - bit(first)
+      at += if is_range { 3 } else { 1 }
+    }
+  }
+
+  if tiles == 0 { none } else { tiles }
+}
+
+fn parse_letter(byte: u8) -> Tile? { Tile.of(Int(byte.lower_ascii()) - 'a') }

@@ -1,0 +1,36 @@
+// Slow, plain versions of the rules, written from SPEC.md. They call none of the program's code.
+import random
+
+pub fn holds(mask: u32, index: Int) -> Bool { (mask >> index) & 1 == 1 }
+
+// Every subset of a row of this length.
+pub fn subsets(tile_count: Int) -> List<u32> { List.filled_by(1 << tile_count, mask => u32(mask)) }
+
+// Every board that looks the same as the real one after an erasure.
+pub fn lookalikes(tile_count: Int, threads: [u32], board: u32, erased: u32) -> List<u32> {
+  subsets(tile_count).filter(other => {
+    other & ~erased == board & ~erased
+      and threads.all(tied => (other & tied).count_ones() % 2 == (board & tied).count_ones() % 2)
+  })
+}
+
+// The tiles that some of these boards disagree about.
+pub fn disputed(boards: [u32]) -> u32 {
+  var tiles: u32 = 0
+  for board in boards { tiles |= board ^ boards[0] }
+  tiles
+}
+
+pub fn random_mask(edit rng: random.Rng, tile_count: Int) -> u32 { u32(rng.below(1 << tile_count)) }
+
+// Generated masks lean toward small numbers, so tests draw their threads from a seed instead.
+pub fn random_threads(edit rng: random.Rng, tile_count: Int) -> List<u32> {
+  is_sparse = rng.chance(0.3)
+  var threads = List<u32>()
+  for _ in 0..rng.below(tile_count + 2) {
+    mask = random_mask(edit rng, tile_count)
+    threads.push(if is_sparse { mask & random_mask(edit rng, tile_count) } else { mask })
+  }
+
+  threads
+}

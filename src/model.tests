@@ -34,3 +34,16 @@ pub fn random_threads(edit rng: random.Rng, tile_count: Int) -> List<u32> {
 
   threads
 }
+
+pub fn is_stall(threads: [u32], erased: u32) -> Bool {
+  erased != 0 and threads.all(tied => (tied & erased).count_ones() != 1)
+}
+
+// Every set of tiles that can be flipped without changing a check.
+pub fn unnoticed_flips(tile_count: Int, threads: [u32]) -> List<u32> {
+  subsets(tile_count).filter(flip => threads.all(tied => (tied & flip).count_ones() % 2 == 0))
+}
+
+pub fn lost_tiles(unnoticed: [u32], erased: u32) -> u32 {
+  disputed(unnoticed.filter(flip => flip & ~erased == 0))
+}

@@ -1,0 +1,159 @@
+// Chooses the tiles to erase. It sees the threads but not the lights, which wouldn't help it.
+//
+// Both searches start with everything that's in `reach`, and decide on one tile at a time: it's
+// either `taken` or spared. Sparing a tile lets the player recover others, which drop out of reach
+// too, so a search visits few of the 2^26 masks.
+import ./echelon { Echelon }
+import ./evidence { Threads }
+import ./tiles { TileCount, Tiles, bit, is_single, lowest, max_tiles, members }
+
+pub fn choose_erasure(row: Tiles, threads: Threads, allowance: TileCount) -> Tiles {
+  claim result.count_ones() <= allowance
+
+  largest_loss(row, threads, allowance)
+    else smallest_stall(row, threads, allowance)
+    else awkward_repair(row, threads, allowance)
+}
+
+// The most tiles that can be erased so that none of them can be recovered.
+fn largest_loss(row: Tiles, threads: Threads, allowance: TileCount) -> Tiles? {
+  claim if result is some(erased) { erased.count_ones() <= allowance }
+
+  var best: Tiles = 0
+  search_losses(BlindSpots.of(Echelon(threads, row).blind_spots()), 0, allowance, edit best)
+  if best == 0 { none } else { best }
+}
+
+fn search_losses(spots: BlindSpots, taken: Tiles, allowance: TileCount, edit best: Tiles) {
+  claim best == old best or best.count_ones() <= allowance
+
+  size = spots.reach.count_ones()
+  if taken & ~spots.reach != 0 or taken.count_ones() > allowance { return }
+  if min(size, allowance) <= best.count_ones() { return }
+  if size <= allowance {
+    best = spots.reach
+    return
+  }
+
+  tile = lowest(spots.reach & ~taken)
+  search_losses(spots, taken | tile, allowance, edit best)
+  search_losses(spots.sparing(tile), taken, allowance, edit best)
+}
+
+// Blind spots whose sums give all the others. Their union, `reach`, is every tile that can be lost.
+type BlindSpots { masks: [Tiles; max_tiles] = [0; max_tiles], count: Size = 0, reach: Tiles = 0 }
+
+fn BlindSpots.of(masks: [Tiles]) -> BlindSpots {
+  var spots = BlindSpots {}
+  for mask in masks { spots.push(mask) }
+  spots
+}
+
+inline fn BlindSpots.push(edit self, mask: Tiles) {
+  @masks[@count] = mask
+  @count += 1
+  @reach |= mask
+}
+
+// The blind spots that avoid a tile. The first that has it is used up to cancel it from the rest.
+fn BlindSpots.sparing(self, tile: Tiles) -> BlindSpots {
+  var rest = BlindSpots {}, pivot: Tiles = 0
+  for mask in @masks[..@count] {
+    if mask & tile == 0 {
+      rest.push(mask)
+    } else if pivot == 0 {
+      pivot = mask
+    } else {
+      rest.push(mask ^ pivot)
+    }
+  }
+
+  rest
+}
+
+// The fewest tiles that can be erased so that no check has just one unknown.
+fn smallest_stall(row: Tiles, threads: Threads, allowance: TileCount) -> Tiles? {
+  claim if result is some(erased) { erased.count_ones() <= allowance }
+
+  var best: Tiles = 0
+  search_stalls(threads, stalled_part(threads, row), 0, allowance, edit best)
+  if best == 0 { none } else { best }
+}
+
+// `reach` is itself a stall, or empty.
+fn search_stalls(
+  threads: [Tiles],
+  reach: Tiles,
+  taken: Tiles,
+  allowance: TileCount,
+  edit best: Tiles,
+) {
+  claim best == old best or best.count_ones() <= allowance
+
+  limit = if best == 0 { allowance } else { min(allowance, best.count_ones() - 1) }
+  if reach == 0 or taken & ~reach != 0 or taken.count_ones() > limit { return }
+
+  choices = (if taken == 0 { reach } else { fewest_blockers(threads, reach, taken) }) else {
+    best = taken
+    return
+  }
+
+  if taken.count_ones() == limit { return }
+  tile = lowest(choices)
+  search_stalls(threads, reach, taken | tile, allowance, edit best)
+  search_stalls(threads, stalled_part(threads, reach & ~tile), taken, allowance, edit best)
+}
+
+// A check that holds one taken tile has to be blocked with a second. This returns the tiles that
+// could block the check with the fewest such choices, or none if no check needs blocking.
+fn fewest_blockers(threads: [Tiles], reach: Tiles, taken: Tiles) -> Tiles? {
+  var fewest: Tiles? = none
+  for thread in threads {
+    if not is_single(thread & taken) { continue }
+    choices = thread & reach & ~taken
+    if fewest is some(other) and other.count_ones() <= choices.count_ones() { continue }
+    fewest = choices
+  }
+
+  fewest
+}
+
+// What's still unknown once single checks have restored all that they can.
+fn stalled_part(threads: [Tiles], erased: Tiles) -> Tiles {
+  var unknowns = erased
+  loop {
+    ready = ready_tiles(threads, unknowns)
+    if ready == 0 { return unknowns }
+    unknowns &= ~ready
+  }
+}
+
+// The tiles that are the only unknown of some check.
+inline fn ready_tiles(threads: [Tiles], unknowns: Tiles) -> Tiles {
+  var ready: Tiles = 0
+  for thread in threads {
+    ready |= if is_single(thread & unknowns) { thread & unknowns } else { 0 }
+  }
+
+  ready
+}
+
+// When the player can't be stalled, it makes them work. It adds one tile at a time, choosing the
+// one that leaves the fewest checks to start from.
+fn awkward_repair(row: Tiles, threads: Threads, allowance: TileCount) -> Tiles {
+  claim result.count_ones() <= allowance
+
+  var erased: Tiles = 0
+  for count in 0..allowance {
+    invariant erased.count_ones() <= count
+
+    tile = members(row & ~erased).min_by(tile => openings(threads, erased | bit(tile))) else break
+    erased |= bit(tile)
+  }
+
+  erased
+}
+
+fn openings(threads: [Tiles], erased: Tiles) -> (Int, Int) {
+  (ready_tiles(threads, erased).count_ones(), threads.count(thread => is_single(thread & erased)))
+}

@@ -1,6 +1,6 @@
 // What the player can see after an erasure. The erased lights aren't kept, here or anywhere else,
 // so nothing that's worked out from Evidence can depend on them.
-import ./tiles { Tiles, has, is_odd, max_tiles }
+import ./tiles { Tile, Tiles, bit, has, is_odd, max_tiles }
 
 // The tiles that each check is tied to. More checks than tiles could tell nothing more.
 pub type Threads = List<Tiles> where it.size <= max_tiles
@@ -38,6 +38,18 @@ pub fn Evidence.fits(self, board: Tiles) -> Bool {
   board & ~@row == 0
     and board & ~@hidden == @lit
     and @checks.all(check => is_odd(board & check.tiles) == check.is_odd)
+}
+
+// Makes an erased tile visible again.
+pub fn Evidence.restore(edit self, tile: Tile, is_lit: Bool) {
+  require has(@hidden, tile)
+  claim @hidden == old @hidden & ~bit(tile)
+  claim every board: Tiles {
+    if (old self).fits(board) and has(board, tile) == is_lit { @fits(board) }
+  }
+
+  @hidden &= ~bit(tile)
+  if is_lit { @lit |= bit(tile) }
 }
 
 // Adds up some checks to make a new one. A tile that's in an even number of them cancels out.

@@ -1,0 +1,63 @@
+// Reads the lines that the player types.
+import ./evidence { Checks }
+import ./tiles { Tiles, bit, max_tiles }
+
+pub type Command = general(General) | tying(Tying) | repairing(Repairing)
+
+pub type General = show | help | skip | quit
+pub type Tying = tie(Tiles) | slide(Tiles) | cut(Checks) | clear | tip | go
+pub type Repairing = mark(Tiles, is_lit: Bool) | mix(Checks) | hint | done
+
+pub table Mistake | message: Str {
+  unknown         | "I don't know that command. Type help for the list."
+  bad_tiles       | "Name the tiles by letter, as in abd or a-d."
+  bad_checks      | "Name the checks by number, each once, as in 2 or 1 3."
+  extra_words     | "That command takes nothing after it."
+}
+
+pub fn parse(line: Str) -> Command {
+  words = line.lower_ascii().words().map(word => copy word)
+  [verb, ..] = words else return :general(:show)
+  rest = words[1..].join(" ")
+  match verb {
+    "tie" => :tying(:tie(parse_tiles(rest)))
+    "slide" => :tying(:slide(parse_tiles(rest)))
+    "cut" => :tying(:cut(parse_checks(rest)))
+    "lit" => :repairing(:mark(parse_tiles(rest), true))
+    "dark" => :repairing(:mark(parse_tiles(rest), false))
+    "mix" => :repairing(:mix(parse_checks(rest)))
+    else => {
+      command = one_word(verb) else fail Mistake.unknown
+      if not rest.is_empty() { fail Mistake.extra_words }
+      command
+    }
+  }
+}
+
+table one_word(verb: Str) -> Command? {
+  "show"           => :general(:show)
+  "help" or "?"    => :general(:help)
+  "skip"           => :general(:skip)
+  "quit" or "exit" => :general(:quit)
+  "clear"          => :tying(:clear)
+  "tip"            => :tying(:tip)
+  "go"             => :tying(:go)
+  "hint"           => :repairing(:hint)
+  "done"           => :repairing(:done)
+  else             => none
+}
+
+fn parse_tiles(text: Str) -> Tiles { tiles.parse(text) else fail Mistake.bad_tiles }
+
+// A repeated number is refused, since mixing a check with itself would cancel it.
+fn parse_checks(text: Str) -> Checks {
+  var checks: Checks = 0
+  for word in text.replace(",", " ").words() {
+    number = word.to_int() else fail Mistake.bad_checks
+    if not (1 <= number <= max_tiles) or tiles.has(checks, number - 1) { fail Mistake.bad_checks }
+    checks |= bit(number - 1)
+  }
+
+  if checks == 0 { fail Mistake.bad_checks }
+  checks
+}

@@ -1,0 +1,19 @@
+// These tests run the real main on a simulated machine.
+import server/scenarios { run_command }
+
+fn with_tool(scene: fn()) { scenarios.run(main, autostart: false, scene) }
+
+test "the game ends at quit, or at the end of the input" with scenarios {
+  with_tool(() => {
+    quitting = run_command("--level 3", input: "quit\nhelp\n")
+    expect quitting.exit_code == 0 and quitting.stdout.ends_with("start with --level 3.\n")
+    ending = run_command("", input: "tie a-e")
+    expect ending.exit_code == 0 and ending.stdout.ends_with("0 knots left.\nweave> \n")
+  })
+}
+
+test "a level that doesn't exist is refused" with scenarios {
+  with_tool(() => {
+    expect run_command(each("--level 0", "--level 9")).exit_code == 2
+  })
+}

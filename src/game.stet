@@ -1,33 +1,48 @@
 // The whole game as a value, which answers each line that the player types with text to print.
-import ./command { General, Tying }
+import random
+import ./command { General, Repairing, Tying }
 import ./design { Design }
 import ./evidence { Checks }
 import ./levels { Level }
 import ./picture
-import ./tiles { members }
+import ./repair { Repair }
+import ./tiles { Tile, Tiles, letter, members }
 import ./words { say }
 
 pub type Game {
   levels: List<Level>,
   level: Size,
   design: Design,
+  repair: Repair? = none,  // There's none while the player is tying.
+  lights: random.Rng,
   pub readonly is_over: Bool = false,
 }
 
-pub fn Game.new(levels: [Level], level: Size) -> Game {
-  Game { levels: copy levels, level, design: Design(levels[level].round) }
+pub fn Game.new(levels: [Level], level: Size, seed: u64) -> Game {
+  Game { levels: copy levels, level, design: Design(levels[level].round), lights: random.new(seed) }
 }
 
 pub fn Game.opening(self) -> Text { words.welcome + @introduction() }
 
-pub fn Game.prompt(self) -> Str { "weave> " }
+pub fn Game.prompt(self) -> Str {
+  if @repair is none { "weave> " } else { "repair> " }
+}
 
 pub fn Game.respond(edit self, line: Str) -> Text {
   parsed = command.parse(line) catch mistake { return say(mistake.message) }
   match parsed {
     :general(action) => @run_general(action)
-    :tying(action) => @run_tying(action)
-    :repairing(_) => say("Nothing is erased yet. Tie your checks, and then type go.")
+    :tying(action) => {
+      if @repair is not none {
+        return say("Finish this repair first, or type done to give it up.")
+      }
+
+      @run_tying(action)
+    }
+    :repairing(action) => {
+      repair = @repair else return say("Nothing is erased yet. Tie your checks, and then type go.")
+      @run_repairing(repair, action)
+    }
   }
 }
 
@@ -53,10 +68,72 @@ fn Game.run_tying(edit self, action: Tying) -> Text {
     }
     :clear => @design = Design(@design.round)
     :tip => return say(@levels[@level].tip)
-    :go => return say("The opponent isn't here yet.")
+    :go => return @start_repair()
   }
 
   @scene()
+}
+
+fn Game.start_repair(edit self) -> Text {
+  evidence = @design.attack(u32.wrap(@lights.next()) & @design.round.row())
+  @repair = Repair(evidence)
+  words.erasure(evidence)
+    + @scene()
+    + say("Restore what you can with lit and dark. If you're stuck, try hint or done.")
+}
+
+fn Game.run_repairing(edit self, take repair: Repair, action: Repairing) -> Text {
+  reply = match action {
+    :mark(tiles, is_lit) => mark(edit repair, tiles, is_lit)
+    :mix(checks) => @missing_check(checks) else "\n{picture.of_mix(repair.evidence, checks)}\n"
+    :hint => hint(edit repair)
+    :done => ""
+  }
+
+  if action is :done or repair.evidence.hidden == 0 { return reply + @finish(repair) }
+  @repair = repair
+  reply
+}
+
+fn mark(edit repair: Repair, tiles: Tiles, is_lit: Bool) -> Text {
+  strays = tiles & ~repair.evidence.row
+  if strays != 0 { return say(words.off_the_row(strays)) }
+
+  before = repair.evidence.hidden
+  if tiles & ~before != 0 {
+    return say("You can already see {words.tile_list(tiles & ~before)}.")
+  }
+
+  var reply = ""
+  for tile in members(tiles) { reply.add(mark_one(edit repair, tile, is_lit)) }
+  if repair.evidence.hidden != before { reply.add("\n{picture.of_evidence(repair.evidence)}\n") }
+  reply
+}
+
+fn mark_one(edit repair: Repair, tile: Tile, is_lit: Bool) -> Text {
+  match repair.answer(tile, is_lit) {
+    :right(_) => say("Yes, {letter(tile)} is {words.shade(is_lit)}.")
+    :wrong(step) => say("That's a slip. {words.working(repair.evidence, step)}")
+    :guess(_) => say("That would be a guess.")
+  }
+}
+
+fn hint(edit repair: Repair) -> Text {
+  given = repair.hint()
+    else return say("No check or mix of checks has just one unknown. Type done to see why.")
+  words.hint(repair.evidence, given)
+}
+
+// After a defeat the player keeps their threads, and the next try has new lights.
+fn Game.finish(edit self, repair: Repair) -> Text {
+  @repair = none
+  if repair.is_won() {
+    return say("Patched! {@levels[@level].lesson}") + @next_level()
+  }
+
+  say("The opponent wins this one.")
+    + say("Your threads are as you left them. Change them if you like, and type go.")
+    + @scene()
 }
 
 fn Game.missing_check(self, checks: Checks) -> Text? {
@@ -65,6 +142,7 @@ fn Game.missing_check(self, checks: Checks) -> Text? {
 }
 
 fn Game.next_level(edit self) -> Text {
+  @repair = none
   if @level + 1 == @levels.size {
     @is_over = true
     return say("That was the last round. Thanks for playing.")
@@ -82,4 +160,7 @@ fn Game.introduction(self) -> Text {
     + say("Tie a check, as in tie a-c, and type go when you're ready.")
 }
 
-fn Game.scene(self) -> Text { "\n{picture.of_design(@design)}\n{words.supplies(@design)}" }
+fn Game.scene(self) -> Text {
+  if @repair is some(repair) { return "\n{picture.of_evidence(repair.evidence)}\n" }
+  "\n{picture.of_design(@design)}\n{words.supplies(@design)}"
+}

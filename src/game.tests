@@ -7,7 +7,7 @@ fn Game.enter(edit self, lines: [Str]) -> Text {
   reply
 }
 
-fn at_level(number: Int) -> Game { Game(levels, number - 1) }
+fn at_level(number: Int) -> Game { Game(levels, number - 1, 1) }
 
 test "threads are drawn under the row, with the tiles that are still loose" {
   var game = at_level(3)
@@ -46,4 +46,63 @@ test "skipping moves on, and ends the game at the last level" {
   var game = at_level(7)
   expect game.respond("skip").contains("Level 8 of 8") and not game.is_over
   expect game.respond("skip").contains("last round") and game.is_over
+}
+
+// With this seed, the first board has only a and c lit among its first five tiles.
+fn repairing_level_one() -> Game {
+  var game = at_level(1)
+  _ = game.enter(["tie a-e", "go"])
+  game
+}
+
+test "the evidence is drawn along each thread" {
+  var game = repairing_level_one()
+  expect game.respond("show") == """
+
+             a b c d e
+      tiles  ? ○ ● ○ ○
+          1  ?─○─●─○─○  even
+
+
+    """
+}
+
+test "a hint says where to look, and then gives the answer" {
+  var game = repairing_level_one()
+  expect game.respond("hint") == "Look at check 1. Its only unknown is a.\n"
+  expect game.respond("hint") == """
+    Check 1 holds a, b, c, d and e, with an even number lit. Apart from a you can
+    see 1 lit, so a is lit.
+
+    """
+}
+
+test "a clean repair leads to the next level" {
+  var game = repairing_level_one()
+  reply = game.respond("lit a")
+  expect reply.contains("Patched!") and reply.contains("Level 2 of 8")
+  expect game.prompt() == "weave> " and game.design.threads.is_empty()
+}
+
+test "a slip or giving up loses the round, and the threads are kept" {
+  var game = repairing_level_one()
+  expect game.respond(each("dark a", "done")).contains("The opponent wins")
+  expect game.level == 0 and game.prompt() == "weave> " and game.design.threads == [0b1_1111]
+}
+
+test "a mistyped repair changes nothing, and threads can't be retied during one" {
+  var game = repairing_level_one()
+  expect game.respond("dark ab") == "You can already see b.\n"
+  expect game.respond("dark af") == "There's no tile f.\n"
+  expect game.respond("mix 2") == "There's no check 2.\n"
+  expect game.respond(each("cut 1", "clear", "tie a", "go")).starts_with("Finish this repair")
+  expect game.respond("lit a").contains("Patched!")
+}
+
+test "a stall is broken by mixing checks" {
+  var game = at_level(6)
+  _ = game.enter(["tie afgh", "tie begh", "tie cefh", "tie defg", "go"])
+  expect game.respond("hint")
+    == "No check has just one unknown, but mixing 1 and 4 leaves only e.\n"
+  expect game.respond("mix 1 4").contains("mix  ●─────○─?─────●  even\n")
 }

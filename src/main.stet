@@ -9,6 +9,7 @@ type LevelNumber = Int where 1 <= it <= levels.size
 // Tie parity checks across a row of tiles, then restore the tiles that an opponent erases.
 data Options {
   level: LevelNumber = 1,  // the level to start at
+  seed: u64?,              // light the tiles the same way each time
 }
 
 Options is cli.Cli
@@ -28,6 +29,7 @@ fn play(take game: Game) {
 
 fn main() -> u8 {
   options = cli.read<Options>("parity") catch e { return cli.report(e) }
-  play(Game(levels, options.level - 1)) catch e { return io.report(1, "parity: {e}") }
+  seed = options.seed else u64(Random.below(Int.max_value()))
+  play(Game(levels, options.level - 1, seed)) catch e { return io.report(1, "parity: {e}") }
   0
 }

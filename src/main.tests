@@ -12,6 +12,13 @@ test "the game ends at quit, or at the end of the input" with scenarios {
   })
 }
 
+test "a seed repeats the lights, and another changes them" with scenarios {
+  with_tool(() => {
+    outputs = [1, 1, 2].map(seed => run_command("--level 8 --seed {seed}", input: "go\n").stdout)
+    expect outputs[0] == outputs[1] and outputs[0] != outputs[2]
+  })
+}
+
 test "a level that doesn't exist is refused" with scenarios {
   with_tool(() => {
     expect run_command(each("--level 0", "--level 9")).exit_code == 2

@@ -1,5 +1,6 @@
 // Draws the row of tiles, with a thread under it for each check.
 import ./design { Design }
+import ./evidence { Check, Checks, Evidence }
 import ./tiles { Tiles, has, letter, members }
 
 const label_width = 7
@@ -17,6 +18,42 @@ pub fn of_design(design: Design) -> Text {
   }
 
   picture
+}
+
+pub fn of_evidence(evidence: Evidence) -> Text {
+  var picture = letters(evidence.row) + visible_row(evidence)
+  for index, check in evidence.checks { picture.add(check_line(evidence, "{index + 1}", check)) }
+  picture
+}
+
+// The chosen checks, and under them their sum.
+pub fn of_mix(evidence: Evidence, chosen: Checks) -> Text {
+  var picture = letters(evidence.row)
+  for index in members(chosen) {
+    picture.add(check_line(evidence, "{index + 1}", evidence.checks[index]))
+  }
+
+  picture + check_line(evidence, "mix", evidence.combine(chosen))
+}
+
+pub fn parity(check: Check) -> Str {
+  if check.is_odd { "odd" } else { "even" }
+}
+
+fn visible_row(evidence: Evidence) -> Text {
+  line("tiles", spaced(evidence.row, tile => face(evidence, tile)), "")
+}
+
+fn check_line(evidence: Evidence, label: Str, check: Check) -> Text {
+  line(label, strung(evidence.row, check.tiles, tile => face(evidence, tile)), parity(check))
+}
+
+fn face(evidence: Evidence, tile: Int) -> Text {
+  if has(evidence.hidden, tile) { "?" } else { light(evidence.lit, tile) }
+}
+
+fn light(board: Tiles, tile: Int) -> Text {
+  if has(board, tile) { "●" } else { "○" }
 }
 
 fn letters(row: Tiles) -> Text { line("", spaced(row, tile => letter(tile)), "") }

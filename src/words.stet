@@ -1,6 +1,10 @@
 // Puts the game's findings into sentences.
 import ./design { Design, Refusal, Round }
-import ./tiles { Tiles, letter }
+import ./evidence { Checks, Evidence }
+import ./picture
+import ./repair { Hint }
+import ./solver { Deduction }
+import ./tiles { Tiles, bit, is_single, letter, members }
 
 const page_width = 78
 
@@ -22,6 +26,12 @@ pub const help = """
     clear        cut every check
     tip          get advice on this level
     go           light the tiles, and face the opponent
+  While you repair:
+    lit c        say that c was lit (name several tiles if you like)
+    dark c       say that c was dark
+    mix 1 3      add checks together, which cancels tiles that come up in pairs
+    hint         find out where to look, and ask again for the answer
+    done         stop, and see what went wrong
   At any time:
     show, help, skip (to the next level) and quit
 
@@ -66,3 +76,42 @@ pub fn refusal(design: Design, reason: Refusal) -> Text {
 }
 
 pub fn off_the_row(strays: Tiles) -> Text { "There's no tile {letter(strays.trailing_zeros())}." }
+
+pub fn erasure(evidence: Evidence) -> Text {
+  say("The opponent erases {tile_list(evidence.hidden)}. (● lit, ○ dark, ? erased)")
+}
+
+pub fn hint(evidence: Evidence, given: Hint) -> Text {
+  if given.is_worked { return say(working(evidence, given.step)) }
+
+  checks = given.step.checks
+  tile = letter(given.step.tile)
+  if is_single(checks) {
+    return say("Look at check {check_list(checks)}. Its only unknown is {tile}.")
+  }
+
+  say("No check has just one unknown, but mixing {check_list(checks)} leaves only {tile}.")
+}
+
+// Spells out a deduction. The tile may have been restored since it was made.
+pub fn working(evidence: Evidence, step: Deduction) -> Text {
+  source = if is_single(step.checks) { "Check" } else { "The mix of checks" }
+  memory = "{source} {check_list(step.checks)} holds {tile_list(step.sum.tiles)}"
+  others_lit = (evidence.lit & step.sum.tiles & ~bit(step.tile)).count_ones()
+  tile = letter(step.tile)
+  "{memory}, with an {picture.parity(step.sum)} number lit. "
+    + "Apart from {tile} you can see {others_lit} lit, so {tile} is {shade(step.is_lit)}."
+}
+
+pub fn shade(is_lit: Bool) -> Str {
+  if is_lit { "lit" } else { "dark" }
+}
+
+pub fn tile_list(tiles: Tiles) -> Text { in_english(members(tiles).map(tile => letter(tile))) }
+
+fn check_list(checks: Checks) -> Text { in_english(members(checks).map(index => "{index + 1}")) }
+
+fn in_english(items: [Text]) -> Text {
+  if items.size < 2 { return items.join("") }
+  "{items[..items.size - 1].join(", ")} and {items[items.size - 1]}"
+}

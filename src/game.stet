@@ -5,6 +5,7 @@ import ./design { Design }
 import ./evidence { Checks }
 import ./levels { Level }
 import ./picture
+import ./postmortem
 import ./repair { Repair }
 import ./tiles { Tile, Tiles, letter, members }
 import ./words { say }
@@ -114,7 +115,7 @@ fn mark_one(edit repair: Repair, tile: Tile, is_lit: Bool) -> Text {
   match repair.answer(tile, is_lit) {
     :right(_) => say("Yes, {letter(tile)} is {words.shade(is_lit)}.")
     :wrong(step) => say("That's a slip. {words.working(repair.evidence, step)}")
-    :guess(_) => say("That would be a guess.")
+    :guess(twins) => say("That would be a guess.") + postmortem.of_twins(repair.evidence, [twins])
   }
 }
 
@@ -132,6 +133,8 @@ fn Game.finish(edit self, repair: Repair) -> Text {
   }
 
   say("The opponent wins this one.")
+    + postmortem.of_defeat(repair)
+    + "\n"
     + say("Your threads are as you left them. Change them if you like, and type go.")
     + @scene()
 }

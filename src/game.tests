@@ -13,10 +13,10 @@ test "threads are drawn under the row, with the tiles that are still loose" {
   var game = at_level(3)
   expect game.enter(["tie ade", "tie bd"]) == """
 
-             a b c d e f
-          1  ◆─────◆─◆
-          2    ◆───◆
-      loose      ·     ·
+              a b c d e f
+           1  ◆─────◆─◆
+           2    ◆───◆
+       loose      ·     ·
 
     1 check and 4 knots left.
 
@@ -59,9 +59,9 @@ test "the evidence is drawn along each thread" {
   var game = repairing_level_one()
   expect game.respond("show") == """
 
-             a b c d e
-      tiles  ? ○ ● ○ ○
-          1  ?─○─●─○─○  even
+              a b c d e
+       tiles  ? ○ ● ○ ○
+           1  ?─○─●─○─○  even
 
 
     """
@@ -105,4 +105,14 @@ test "a stall is broken by mixing checks" {
   expect game.respond("hint")
     == "No check has just one unknown, but mixing 1 and 4 leaves only e.\n"
   expect game.respond("mix 1 4").contains("mix  ●─────○─?─────●  even\n")
+}
+
+test "a guess is answered with two boards, and so is the defeat" {
+  var game = at_level(1)
+  _ = game.enter(["tie a-d", "go"])
+  expect game.respond("hint").starts_with("No check or mix of checks has just one unknown.")
+  expect game.respond(each("lit e", "dark e"))
+    .starts_with("That would be a guess.\nUnrecoverable: e.")
+  expect game.prompt() == "repair> "
+  expect game.respond("done").contains("Boards 1 and 2: no thread touches e.")
 }

@@ -3,7 +3,7 @@ import ./design { Design }
 import ./evidence { Check, Checks, Evidence }
 import ./tiles { Tiles, has, letter, members }
 
-const label_width = 7
+const label_width = 8
 
 pub fn of_design(design: Design) -> Text {
   row = design.round.row()
@@ -34,6 +34,18 @@ pub fn of_mix(evidence: Evidence, chosen: Checks) -> Text {
   }
 
   picture + check_line(evidence, "mix", evidence.combine(chosen))
+}
+
+// What's visible, and under it some ways to fill it in. Each is compared with the first.
+pub fn of_boards(evidence: Evidence, boards: [Tiles]) -> Text {
+  var picture = letters(evidence.row) + visible_row(evidence)
+  for index, board in boards {
+    flipped = members(board ^ boards[0]).map(tile => letter(tile)).join("")
+    note = if index == 0 { "" } else { "flips {flipped}" }
+    picture.add(line("board {index + 1}", spaced(evidence.row, tile => light(board, tile)), note))
+  }
+
+  picture
 }
 
 pub fn parity(check: Check) -> Str {

@@ -1,0 +1,41 @@
+import ./evidence { observe }
+
+test "each lost tile is shown with two boards, and the reason" {
+  // No check holds a, b and c are in the same one, and d, e and f form a ring.
+  repair = Repair(observe(0x7f, 0x40, [0b100_0110, 0b01_1000, 0b11_0000], 0x3f))
+  expect of_defeat(repair) == """
+    Unrecoverable: a, b, c, d, e and f. These boards disagree, and each fits every
+    visible tile and every check.
+
+              a b c d e f g
+       tiles  ? ? ? ? ? ? ●
+     board 1  ○ ○ ○ ○ ○ ○ ●
+     board 2  ● ○ ○ ○ ○ ○ ●  flips a
+     board 3  ○ ● ● ○ ○ ○ ●  flips bc
+     board 4  ○ ○ ○ ● ● ● ●  flips def
+
+    Boards 1 and 2: no thread touches a.
+    Boards 1 and 3: b and c are in the same checks, so flipping both changes none.
+    Boards 1 and 4: each check holds an even number of d, e and f, so flipping
+    them all changes none.
+
+    """
+}
+
+test "a stall that mixing would have broken isn't called unrecoverable" {
+  repair = Repair(observe(0b111, 0b101, [0b011, 0b110, 0b111], 0b111))
+  expect of_defeat(repair) == """
+    You could still have restored a, b and c. The mix of checks 1 and 3 holds c,
+    with an odd number lit. Apart from c you can see 0 lit, so c is lit.
+    Your threads were strong enough.
+
+    """
+}
+
+test "lost, missed and mistaken tiles are told apart" {
+  var repair = Repair(observe(0b111, 0, [0b001, 0b010], 0b111))
+  _ = repair.answer(0, true)
+  report = of_defeat(repair)
+  expect report.starts_with("Unrecoverable: c. ")
+  expect report.contains("could still have restored b. ") and report.ends_with("slipped on a.\n")
+}

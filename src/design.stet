@@ -1,4 +1,5 @@
 // The first half of a round, in which the player spends thread on checks.
+import cli
 import ./evidence { Evidence, Threads, observe }
 import ./opponent
 import ./tiles { TileCount, Tiles, max_tiles, row_of }
@@ -6,7 +7,14 @@ import ./tiles { TileCount, Tiles, max_tiles, row_of }
 pub type CheckCount = Int where 1 <= it <= max_tiles
 
 // What a round allows. Tying one tile into one check takes one knot of thread.
-pub data Round { tiles: TileCount, checks: CheckCount, knots: Size, erasures: TileCount }
+pub data Round {
+  tiles: TileCount,     // the length of the row
+  checks: CheckCount,   // the most checks that may be tied
+  knots: Size,          // the thread to share among them
+  erasures: TileCount,  // the most tiles that the opponent may erase
+}
+
+pub Round is cli.Cli  // The comments above are the help for a custom round.
 
 pub fn Round.row(self) -> Tiles { row_of(@tiles) }
 

@@ -158,8 +158,8 @@ fn Game.next_level(edit self) -> Text {
 
 fn Game.introduction(self) -> Text {
   level = @levels[@level]
-  heading = "Level {@level + 1} of {@levels.size}: {level.title}"
-  "\n══ {heading} ══\n{words.terms(level.round)}\n{picture.of_design(@design)}\n"
+  place = if @levels.size > 1 { "Level {@level + 1} of {@levels.size}: " } else { "" }
+  "\n══ {place}{level.title} ══\n{words.terms(level.round)}\n{picture.of_design(@design)}\n"
     + say("Tie a check, as in tie a-c, and type go when you're ready.")
 }
 

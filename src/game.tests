@@ -1,4 +1,6 @@
-import ./levels { levels }
+import random
+import ./design { Round }
+import ./levels { custom_level, levels }
 
 // Types these lines, and returns the reply to the last one.
 fn Game.enter(edit self, lines: [Str]) -> Text {
@@ -115,4 +117,48 @@ test "a guess is answered with two boards, and so is the defeat" {
     .starts_with("That would be a guess.\nUnrecoverable: e.")
   expect game.prompt() == "repair> "
   expect game.respond("done").contains("Boards 1 and 2: no thread touches e.")
+}
+
+fn random_line(edit rng: random.Rng, round: Round) -> Text {
+  // Some of the tiles and checks are just out of range.
+  first = Char(u8('a' + rng.below(round.tiles + 1)))
+  second = Char(u8('a' + rng.below(round.tiles + 1)))
+  number = 1 + rng.below(round.checks + 1)
+  lines: List<Text> = [
+    "tie {first}{second}",
+    "tie {first}-{second}",
+    "slide {first}{second}",
+    "cut {number}",
+    "go",
+    "lit {first}",
+    "dark {second}",
+    "mix 1 {number}",
+    "hint",
+    "hint",
+    "done",
+    "show",
+    "tip",
+    "help",
+  ]
+  lines[rng.below(lines.size)]
+}
+
+test "any play keeps to the round's terms, and gets a reply" (seed: u64) {
+  var rng = random.new(seed)
+  tiles = if rng.chance(0.7) { 1 + rng.below(6) } else { 1 + rng.below(26) }
+  round = Round {
+    tiles,
+    checks: 1 + rng.below(tiles),
+    knots: rng.below(4 * tiles),
+    erasures: 1 + rng.below(tiles),
+  }
+
+  var game = Game([custom_level(round)], 0, seed)
+  for _ in 0..40 {
+    expect not game.respond(random_line(edit rng, round)).is_blank()
+    expect game.design.threads.size <= round.checks
+    expect game.design.threads.sum(thread => thread.count_ones()) <= round.knots
+    if game.repair is some(repair) { expect 1 <= repair.erased.count_ones() <= round.erasures }
+    if game.is_over { return }
+  }
 }

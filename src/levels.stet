@@ -53,3 +53,12 @@ pub const levels: List<Level> = [
     lesson: "That's the Golay code. With one more tile, it brought Voyager's pictures home.",
   },
 ]
+
+pub fn custom_level(round: Round) -> Level {
+  Level {
+    title: "Your own round",
+    round,
+    tip: "Not every round can be won. It takes at least a check for each erased tile.",
+    lesson: "No erasure that this round allows can beat those checks.",
+  }
+}

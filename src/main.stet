@@ -1,18 +1,31 @@
 // The Parity Patching Game. This file has all of its input and output.
 import cli
 import io
+import ./design { Round }
 import ./game { Game }
-import ./levels { levels }
+import ./levels { custom_level, levels }
 
 type LevelNumber = Int where 1 <= it <= levels.size
 
 // Tie parity checks across a row of tiles, then restore the tiles that an opponent erases.
 data Options {
-  level: LevelNumber = 1,  // the level to start at
-  seed: u64?,              // light the tiles the same way each time
-}
+  level: LevelNumber?,  // the level to start at, from 1 to 8
+  seed: u64?,           // light the tiles the same way each time
+  command: Command?,
+} where level is none or command is none, "a custom round has no --level"
 
-Options is cli.Cli
+type Command =
+  | custom(Round)  // play one round on your own terms
+
+Options is cli.Cli { command as "COMMAND" }
+
+fn new_game(options: Options) -> Game {
+  seed = options.seed else u64(Random.below(Int.max_value()))
+  match options.command {
+    some(:custom(round)) => Game([custom_level(round)], 0, seed)
+    none => Game(levels, (options.level else 1) - 1, seed)
+  }
+}
 
 fn play(take game: Game) {
   var input = io.stdin()
@@ -29,7 +42,6 @@ fn play(take game: Game) {
 
 fn main() -> u8 {
   options = cli.read<Options>("parity") catch e { return cli.report(e) }
-  seed = options.seed else u64(Random.below(Int.max_value()))
-  play(Game(levels, options.level - 1, seed)) catch e { return io.report(1, "parity: {e}") }
+  play(new_game(options)) catch e { return io.report(1, "parity: {e}") }
   0
 }

@@ -24,3 +24,26 @@ test "a level that doesn't exist is refused" with scenarios {
     expect run_command(each("--level 0", "--level 9")).exit_code == 2
   })
 }
+
+test "a custom round is played on its own terms" with scenarios {
+  with_tool(() => {
+    played = run_command("custom --tiles 2 --checks 1 --knots 2 --erasures 9", input: "go\ndone\n")
+    expect played.exit_code == 0
+    expect played.stdout.contains("You have 1 check and 2 knots. The opponent may erase 9 tiles.")
+    expect played.stdout.contains("Unrecoverable: a and b.")
+  })
+}
+
+test "terms that are missing or out of range are refused" with scenarios {
+  with_tool(() => {
+    arguments = each(
+      "custom --tiles 5",
+      "custom --tiles 27 --checks 1 --knots 2 --erasures 1",
+      "custom --tiles 5 --checks 27 --knots 2 --erasures 1",
+      "custom --tiles 5 --checks 1 --knots -1 --erasures 1",
+      "custom --tiles 5 --checks 1 --knots 2 --erasures 0",
+      "--level 2 custom --tiles 5 --checks 1 --knots 2 --erasures 1",
+    )
+    expect run_command(arguments).exit_code == 2
+  })
+}

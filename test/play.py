@@ -1,0 +1,129 @@
+#!/usr/bin/env python3
+"""Plays the built program, $PROGRAM, as a person would: from what's on the screen alone."""
+import itertools
+import os
+import random
+import re
+import string
+import subprocess
+
+SOLUTIONS = [
+    ["tie a-e"],
+    ["tie ab", "tie bc"],
+    ["tie ade", "tie bdf", "tie cef"],
+    ["tie aceg", "tie bcfg", "tie defg"],
+    ["tie abc", "tie def", "tie ghi", "tie adg", "tie beh"],
+    ["tie afgh", "tie begh", "tie cefh", "tie defg"],
+    ["slide abdh"],
+    ["slide a-ehkm"],
+]
+
+# The slowest threads that a few minutes of hill climbing found, for an allowance of 9.
+SLOWEST = [
+    14117265, 52774146, 57062173, 16675323, 41708854, 44752421, 1268277,
+    55445647, 40553911, 51497269, 46684837, 21277847, 15403304, 64995687,
+]
+
+# The search takes milliseconds. This is CPU time for a whole game, so a busy machine doesn't matter.
+MAX_CPU_SECONDS = 1
+MARGIN = 10  # the width of a picture's labels
+
+
+class Game:
+    def __init__(self, arguments):
+        self.process = subprocess.Popen(
+            [os.environ["PROGRAM"], *arguments.split()],
+            stdin=subprocess.PIPE, stdout=subprocess.PIPE, bufsize=0,
+        )
+        self.read_reply()
+
+    def read_reply(self):
+        reply = b""
+        while not reply.endswith((b"weave> ", b"repair> ")):
+            chunk = self.process.stdout.read(65536)
+            if not chunk:
+                break
+            reply += chunk
+        return reply.decode()
+
+    def enter(self, line):
+        self.process.stdin.write(line.encode() + b"\n")
+        return self.read_reply()
+
+    def finish(self):
+        self.process.stdin.close()
+        _, status, usage = os.wait4(self.process.pid, 0)
+        assert status == 0, status
+        assert usage.ru_utime < MAX_CPU_SECONDS, usage.ru_utime
+
+
+class Screen:
+    """The visible tiles and the checks in a picture of the evidence."""
+
+    def __init__(self, text):
+        self.tiles = rows(text, "tiles")[0]
+        self.erased = [at for at, face in enumerate(self.tiles) if face == "?"]
+        self.checks = [
+            ([at for at, face in enumerate(line[MARGIN::2]) if face in "●○?"], line.endswith("odd"))
+            for line in text.splitlines() if re.match(r" +\d+  .*(odd|even)$", line)
+        ]
+
+    def fits(self, board):
+        return all(seen in ("?", face) for seen, face in zip(self.tiles, board, strict=True)) and all(
+            sum(board[at] == "●" for at in tied) % 2 == is_odd for tied, is_odd in self.checks
+        )
+
+    def only_board(self):
+        boards = itertools.product(*("●○" if face == "?" else face for face in self.tiles))
+        [board] = filter(self.fits, boards)
+        return board
+
+
+def rows(text, label):
+    return [cells[::2] for cells in re.findall(rf"(?m)^ *{label}  ([●○?](?: [●○?])*)", text)]
+
+
+def restore(game, screen):
+    board = screen.only_board()
+    for at in screen.erased:
+        reply = game.enter(f"{'lit' if board[at] == '●' else 'dark'} {string.ascii_lowercase[at]}")
+    assert "Patched!" in reply, reply
+    return reply
+
+
+def win_every_level(seed):
+    game = Game(f"--seed {seed}")
+    for lines in SOLUTIONS:
+        for line in lines:
+            game.enter(line)
+        reply = restore(game, Screen(game.enter("go")))
+    assert "last round" in reply, reply
+    game.finish()
+
+
+def lose_on_the_longest_row(threads, allowance):
+    game = Game(f"--seed 1 custom --tiles 26 --checks 26 --knots 676 --erasures {allowance}")
+    for thread in threads:
+        game.enter("tie " + "".join(string.ascii_lowercase[at] for at in range(26) if thread >> at & 1))
+    screen = Screen(game.enter("go"))
+    assert 1 <= len(screen.erased) <= allowance
+    report = game.enter("done")
+    game.finish()
+
+    boards = rows(report, r"board \d+")
+    assert all(screen.fits(board) for board in boards), report
+    disputed = [at for at in range(26) if len({board[at] for board in boards}) > 1]
+    if declared := re.search(r"Unrecoverable: ([^.]*)\.", report):
+        named = [string.ascii_lowercase.index(name) for name in re.findall(r"\b[a-z]\b", declared[1])]
+        assert named == disputed == screen.erased, report
+    else:
+        assert "could still have restored" in report, report
+
+
+for seed in range(5):
+    win_every_level(seed)
+
+lose_on_the_longest_row(SLOWEST, 9)
+rng = random.Random(1)
+for count, allowance in itertools.product([0, 1, 7, 13, 20, 26], [1, 5, 9, 13, 25, 26]):
+    lose_on_the_longest_row([rng.randrange(1, 1 << 26) for _ in range(count)], allowance)

@@ -16,4 +16,16 @@
 4. If my checks have a weakness within the round's allowance, the opponent finds it promptly, and
    I'm shown it.
 5. I can't spend more thread, or tie more checks, than the round gives me.
-6. Every built-in round can be won, and a lucky guess never wins one.
+6. Every built-in round can be won, and guessing at an unrecoverable tile never wins one.
+
+## Other rules
+- A row has at most 26 tiles, since each is named by a letter, and at most 26 checks.
+- Only tiles are erased, never checks. The opponent doesn't look at the lights, so the same threads
+  always meet the same erasure. Each try has new lights, which aren't shown before the erasure.
+- A wrong answer is put right and explained, and the repair goes on, though the round is lost.
+  Hints and refused guesses cost nothing.
+- A command that's refused changes nothing. `slide` ties all of its checks or none.
+- Cutting a check renumbers those after it.
+- A custom round needn't be winnable, and may allow more erasures than it has tiles.
+- Nothing is saved. The game exits with 0 at `quit`, at the end of its input or after the last
+  round, with 2 for a bad command line, and with 1 if it can't read or write.

@@ -1,5 +1,6 @@
 // The second half of a round, in which the player restores tiles. Answers are judged by the
-// evidence and not by the erased lights, so a guess can't be lucky, and a reply gives nothing away.
+// evidence and not by the erased lights, so a reply gives nothing away, and a lucky guess can't
+// restore an unrecoverable tile.
 import ./evidence { Evidence }
 import ./solver { Deduction, Twins, follows }
 import ./tiles { Tile, Tiles, has }

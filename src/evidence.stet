@@ -60,6 +60,7 @@ pub fn Evidence.combine(self, chosen: Checks) -> Check {
 
   var sum = Check { tiles: 0, is_odd: false }
   for index, check in @checks {
+    // The sum so far is itself a true check, of every board that fits.
     invariant every board: Tiles {
       if @fits(board) { is_odd(board & sum.tiles) == sum.is_odd }
     }
@@ -68,8 +69,6 @@ pub fn Evidence.combine(self, chosen: Checks) -> Check {
       prove every board: Tiles {
         is_odd(board & (sum.tiles ^ check.tiles))
           == (is_odd(board & sum.tiles) != is_odd(board & check.tiles))
-      } by {
-        parities_add(board, sum.tiles, check.tiles)
       }
 
       sum = Check { tiles: sum.tiles ^ check.tiles, is_odd: sum.is_odd != check.is_odd }
@@ -77,8 +76,4 @@ pub fn Evidence.combine(self, chosen: Checks) -> Check {
   }
 
   sum
-}
-
-proof fn parities_add(board: Tiles, a: Tiles, b: Tiles) {
-  claim is_odd(board & (a ^ b)) == (is_odd(board & a) != is_odd(board & b)) by bits
 }

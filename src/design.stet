@@ -2,7 +2,7 @@
 import cli
 import ./evidence { Evidence, Threads, observe }
 import ./opponent
-import ./tiles { TileCount, Tiles, max_tiles, row_of }
+import ./tiles { TileCount, Tiles, is_within, max_tiles, row_of }
 
 pub type CheckCount = Int where 1 <= it <= max_tiles
 
@@ -23,6 +23,7 @@ pub type Refusal = off_the_row(Tiles) | too_many_checks | too_little_thread(need
 pub type Design { pub readonly round: Round, pub readonly threads: Threads = [] }
   claim @threads.size <= @round.checks
   claim @threads.sum(thread => thread.count_ones()) <= @round.knots
+  claim every thread in @threads { is_within(thread, @round.row()) }
 
 pub fn Design.new(round: Round) -> Design { Design { round } }
 
@@ -32,6 +33,12 @@ pub fn Design.knots_left(self) -> Int { @round.knots - knots(@threads) }
 pub fn Design.tie(edit self, threads: [Tiles]) {
   claim @round == old @round
   claim @threads == if succeeds { old @threads + threads } else { old @threads }
+
+  // Nothing is refused that the round allows.
+  claim succeeds
+    == (every thread in threads { is_within(thread, @round.row()) }
+      and (old @threads + threads).size <= @round.checks
+      and (old @threads + threads).sum(thread => thread.count_ones()) <= @round.knots)
 
   for thread in threads {
     if thread & ~@round.row() != 0 { fail Refusal.off_the_row(thread & ~@round.row()) }
@@ -44,6 +51,9 @@ pub fn Design.tie(edit self, threads: [Tiles]) {
 
 // Ties a pattern, and a copy of it at each step to the right for as long as it's on the row.
 pub fn Design.slide(edit self, pattern: Tiles) {
+  claim @round == old @round
+  claim if fails { @threads == old @threads }
+
   steps = max(@round.tiles - pattern.bit_width(), 0)
   @tie(List.filled_by(steps + 1, step => pattern << step))
 }
@@ -51,6 +61,7 @@ pub fn Design.slide(edit self, pattern: Tiles) {
 // The thread can be used again, and later checks move up.
 pub fn Design.cut(edit self, index: Int) {
   require 0 <= index < @threads.size
+  claim @round == old @round and @threads == (old @threads).without(index)
 
   @threads.remove(index)
 }

@@ -18,7 +18,13 @@ pub inline fn has(mask: u32, index: Int) -> Bool {
   (mask >> index) & 1 == 1
 }
 
-pub inline fn lowest(mask: u32) -> u32 { mask & (0 -% mask) }
+pub spec fn is_within(part: u32, whole: u32) -> Bool { part & ~whole == 0 }
+
+pub inline fn lowest(mask: u32) -> u32 {
+  claim result == if mask == 0 { 0 } else { bit(mask.trailing_zeros()) } by bits
+
+  mask & (0 -% mask)
+}
 
 pub inline fn is_single(mask: u32) -> Bool {
   claim result == (mask.count_ones() == 1) by bits
@@ -39,12 +45,35 @@ pub inline fn is_odd(mask: u32) -> Bool {
 }
 
 // All the tiles in a row of this length.
-pub fn row_of(count: TileCount) -> Tiles { bit(count) - 1 }
+pub fn row_of(count: TileCount) -> Tiles {
+  claim every index in 0..32 { has(result, index) == (index < count) }
+
+  bit(count) - 1
+}
 
 // The positions of the bits that are set, lowest first.
 pub fn members(mask: u32) -> List<Int> {
+  claim every index in result { 0 <= index < 32 and has(mask, index) }
+  claim every index in 0..32 {
+    if has(mask, index) { result.has(index) }
+  }
+
+  claim every at in 1..result.size { result[at - 1] < result[at] }
+  claim result.size == mask.count_ones()
+  claim terminates
+
   var found = List<Int>(), left = mask
   while left != 0 {
+    invariant is_within(left, mask)
+    invariant every index in found { 0 <= index < left.trailing_zeros() and has(mask, index) }
+    invariant every index in 0..32 {
+      if has(mask, index) { has(left, index) or found.has(index) }
+    }
+
+    invariant every at in 1..found.size { found[at - 1] < found[at] }
+    invariant found.size + left.count_ones() == mask.count_ones()
+    decreases left.count_ones()
+
     found.push(left.trailing_zeros())
     left &= left - 1
   }

@@ -1,6 +1,6 @@
 // What the player can see after an erasure. The erased lights aren't kept, here or anywhere else,
 // so nothing that's worked out from Evidence can depend on them.
-import ./tiles { Tile, Tiles, bit, has, is_odd, max_tiles }
+import ./tiles { Tile, Tiles, bit, has, is_odd, is_within, max_tiles }
 
 // The tiles that each check is tied to. More checks than tiles could tell nothing more.
 pub type Threads = List<Tiles> where it.size <= max_tiles
@@ -18,11 +18,33 @@ pub data Evidence {
   checks: List<Check>,
 } where checks.size <= max_tiles
 
+// Whether two boards give each of these threads the same parity.
+pub spec fn have_same_checks(threads: [Tiles], a: Tiles, b: Tiles) -> Bool {
+  every thread in threads { is_odd(a & thread) == is_odd(b & thread) }
+}
+
+// The tiles that are left when the chosen threads are added up.
+pub spec fn mixed_tiles(threads: [Tiles], chosen: Checks) -> Tiles {
+  last = threads.last() else return 0
+  index = threads.size - 1
+  mixed_tiles(threads[..index], chosen) ^ if index < 32 and has(chosen, index) { last } else { 0 }
+}
+
+pub spec fn Evidence.threads(self) -> [Tiles] { @checks.map(check => check.tiles) }
+
 // Has each check remember the board, which is the set of lit tiles, and then erases some of it.
 pub fn observe(row: Tiles, board: Tiles, threads: Threads, erased: Tiles) -> Evidence {
-  claim result.hidden == erased
+  claim result.row == row and result.hidden == erased and result.threads() == threads
   claim result.lit & erased == 0
   claim if board & ~row == 0 { result.fits(board) }
+
+  // The boards that fit are just those that the player's threads can't tell from the real one.
+  claim every other: Tiles {
+    result.fits(other)
+      == (is_within(other, row)
+        and is_within(other ^ board, erased)
+        and have_same_checks(threads, other, board))
+  }
 
   checks = threads.map(tiles => Check { tiles, is_odd: is_odd(board & tiles) })
   Evidence { row, hidden: erased, lit: board & ~erased, checks }
@@ -44,12 +66,28 @@ pub fn Evidence.fits(self, board: Tiles) -> Bool {
 pub fn Evidence.restore(edit self, tile: Tile, is_lit: Bool) {
   require has(@hidden, tile)
   claim @hidden == old @hidden & ~bit(tile)
-  claim every board: Tiles {
-    if (old self).fits(board) and has(board, tile) == is_lit { @fits(board) }
+  claim @row == old @row and @checks == old @checks
+
+  // It rules out the boards that have the other light there, and lets no new one in.
+  claim if old @lit & old @hidden == 0 {
+    every board: Tiles {
+      @fits(board) == ((old self).fits(board) and has(board, tile) == is_lit)
+    }
   }
 
   @hidden &= ~bit(tile)
   if is_lit { @lit |= bit(tile) }
+}
+
+// The sum of some checks holds the tiles that are in an odd number of them, and is odd if an odd
+// number of them are.
+pub spec fn Evidence.is_sum(self, chosen: Checks, sum: Check) -> Bool {
+  all = range_list(0, @checks.size)
+  sum.is_odd == (all.count(at => has(chosen, at) and @checks[at].is_odd) % 2 == 1)
+    and every tile in 0..32 {
+      has(sum.tiles, tile)
+        == (all.count(at => has(chosen, at) and has(@checks[at].tiles, tile)) % 2 == 1)
+    }
 }
 
 // Adds up some checks to make a new one. A tile that's in an even number of them cancels out.
@@ -58,12 +96,25 @@ pub fn Evidence.combine(self, chosen: Checks) -> Check {
     if @fits(board) { is_odd(board & result.tiles) == result.is_odd }
   }
 
+  claim result.tiles == mixed_tiles(@threads(), chosen)
+  claim @is_sum(chosen, result)
+
   var sum = Check { tiles: 0, is_odd: false }
   for index, check in @checks {
     // The sum so far is itself a true check, of every board that fits.
     invariant every board: Tiles {
       if @fits(board) { is_odd(board & sum.tiles) == sum.is_odd }
     }
+
+    invariant sum.tiles == mixed_tiles(@threads()[..index], chosen)
+    invariant every tile in 0..32 {
+      has(sum.tiles, tile)
+        == (range_list(0, index).count(at => has(chosen, at) and has(@checks[at].tiles, tile)) % 2
+          == 1)
+    }
+
+    invariant sum.is_odd
+      == (range_list(0, index).count(at => has(chosen, at) and @checks[at].is_odd) % 2 == 1)
 
     if has(chosen, index) {
       prove every board: Tiles {

@@ -23,11 +23,18 @@ pub spec fn have_same_checks(threads: [Tiles], a: Tiles, b: Tiles) -> Bool {
   every thread in threads { is_odd(a & thread) == is_odd(b & thread) }
 }
 
+// Whether all of the chosen checks are among the first `count`.
+pub spec fn are_among(chosen: Checks, count: Int) -> Bool { chosen.bit_width() <= count }
+
 // The tiles that are left when the chosen threads are added up.
 pub spec fn mixed_tiles(threads: [Tiles], chosen: Checks) -> Tiles {
   last = threads.last() else return 0
   index = threads.size - 1
   mixed_tiles(threads[..index], chosen) ^ if index < 32 and has(chosen, index) { last } else { 0 }
+}
+
+pub proof fn mixes_add(threads: [Tiles], a: Checks, b: Checks) {
+  claim mixed_tiles(threads, a ^ b) == mixed_tiles(threads, a) ^ mixed_tiles(threads, b)
 }
 
 pub spec fn Evidence.threads(self) -> [Tiles] { @checks.map(check => check.tiles) }

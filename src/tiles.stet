@@ -6,6 +6,8 @@ pub type Tile = Int where 0 <= it < max_tiles
 pub type TileCount = Int where 1 <= it <= max_tiles
 pub type Tiles = u32
 
+pub const longest_row: Tiles = (1 << max_tiles) - 1
+
 pub inline fn bit(index: Int) -> u32 {
   require 0 <= index < 32
 
@@ -42,6 +44,12 @@ pub inline fn is_odd(mask: u32) -> Bool {
   folded ^= folded >> 2
   folded ^= folded >> 1
   folded & 1 == 1
+}
+
+pub proof fn parities_add(a: u32, b: u32) {
+  claim every mask: u32 {
+    is_odd((a ^ b) & mask) == (is_odd(a & mask) != is_odd(b & mask))
+  }
 }
 
 // All the tiles in a row of this length.

@@ -5,10 +5,20 @@
 // too, so a search visits few of the 2^26 masks.
 import ./echelon { Echelon }
 import ./evidence { Threads }
-import ./tiles { TileCount, Tiles, bit, is_single, lowest, max_tiles, members }
+import ./tiles { TileCount, Tiles, bit, has, is_single, is_within, lowest, max_tiles, members }
+import ./weakness { is_allowed, is_blind, is_sum_of, lost_tiles, union_of }
+
+part proofs/opponent
 
 pub fn choose_erasure(row: Tiles, threads: Threads, allowance: TileCount) -> Tiles {
   claim result.count_ones() <= allowance
+
+  // No erasure that's allowed takes more tiles for good.
+  claim every other: Tiles {
+    if is_allowed(row, allowance, other) {
+      lost_tiles(threads, other).count_ones() <= lost_tiles(threads, result).count_ones()
+    }
+  }
 
   largest_loss(row, threads, allowance)
     else smallest_stall(row, threads, allowance)
@@ -17,16 +27,50 @@ pub fn choose_erasure(row: Tiles, threads: Threads, allowance: TileCount) -> Til
 
 // The most tiles that can be erased so that none of them can be recovered.
 fn largest_loss(row: Tiles, threads: Threads, allowance: TileCount) -> Tiles? {
-  claim if result is some(erased) { erased.count_ones() <= allowance }
+  claim if result is some(erased) {
+    erased != 0 and is_allowed(row, allowance, erased) and lost_tiles(threads, erased) == erased
+  }
 
+  claim every other: Tiles {
+    if is_allowed(row, allowance, other) {
+      lost_tiles(threads, other).count_ones() <= (result else 0).count_ones()
+    }
+  }
+
+  masks = Echelon(threads, row).blind_spots()
+  spots = BlindSpots.of(masks)
   var best: Tiles = 0
-  search_losses(BlindSpots.of(Echelon(threads, row).blind_spots()), 0, allowance, edit best)
+  search_losses(spots, 0, allowance, edit best)
+
+  prove every flip: Tiles {
+    is_sum_of(masks, flip) == (is_blind(threads, flip) and is_within(flip, row))
+  } by {
+    weakness.sums_are_blind(threads, row, masks, flip)
+  }
+
+  proof losses_are_real(threads, row, masks, best)
+  prove every other: Tiles {
+    if is_allowed(row, allowance, other) {
+      lost_tiles(threads, other).count_ones() <= best.count_ones()
+    }
+  } by {
+    losses_are_searched(threads, row, masks, other)
+    tiles.parts_are_smaller(lost_tiles(threads, other), other)
+  }
+
   if best == 0 { none } else { best }
 }
 
 fn search_losses(spots: BlindSpots, taken: Tiles, allowance: TileCount, edit best: Tiles) {
-  claim best == old best or best.count_ones() <= allowance
+  claim best == old best or best.count_ones() <= allowance and can_lose(spots.all(), best)
+  claim best.count_ones() >= (old best).count_ones()
+  claim every loss: Tiles {
+    if can_lose(spots.all(), loss) and is_within(taken, loss) and loss.count_ones() <= allowance {
+      loss.count_ones() <= best.count_ones()
+    }
+  }
 
+  proof reach_is_the_largest_loss(spots.all(), taken)
   size = spots.reach.count_ones()
   if taken & ~spots.reach != 0 or taken.count_ones() > allowance { return }
   if min(size, allowance) <= best.count_ones() { return }
@@ -37,19 +81,33 @@ fn search_losses(spots: BlindSpots, taken: Tiles, allowance: TileCount, edit bes
 
   tile = lowest(spots.reach & ~taken)
   search_losses(spots, taken | tile, allowance, edit best)
-  search_losses(spots.sparing(tile), taken, allowance, edit best)
+  rest = spots.sparing(tile)
+  proof losses_that_spare(spots.all(), rest.all(), tile)
+  search_losses(rest, taken, allowance, edit best)
 }
 
 // Blind spots whose sums give all the others. Their union, `reach`, is every tile that can be lost.
 type BlindSpots { masks: [Tiles; max_tiles] = [0; max_tiles], count: Size = 0, reach: Tiles = 0 }
+  claim @count <= max_tiles and @reach == union_of(@masks[..@count])
+
+spec fn BlindSpots.all(self) -> [Tiles] { @masks[..@count] }
 
 fn BlindSpots.of(masks: [Tiles]) -> BlindSpots {
+  claim result.all() == masks
+
   var spots = BlindSpots {}
-  for mask in masks { spots.push(mask) }
+  for at, mask in masks {
+    invariant spots.all() == masks[..at]
+
+    spots.push(mask)
+  }
+
   spots
 }
 
 inline fn BlindSpots.push(edit self, mask: Tiles) {
+  claim @all() == (old self).all() + [mask]
+
   @masks[@count] = mask
   @count += 1
   @reach |= mask
@@ -57,8 +115,17 @@ inline fn BlindSpots.push(edit self, mask: Tiles) {
 
 // The blind spots that avoid a tile. The first that has it is used up to cancel it from the rest.
 fn BlindSpots.sparing(self, tile: Tiles) -> BlindSpots {
+  proved require is_single(tile)
+  claim every flip: Tiles {
+    is_sum_of(result.all(), flip) == (is_sum_of(@all(), flip) and flip & tile == 0)
+  }
+
   var rest = BlindSpots {}, pivot: Tiles = 0
-  for mask in @masks[..@count] {
+  for at, mask in @masks[..@count] {
+    invariant is_split(@all()[..at], rest.all(), pivot, tile)
+
+    proof splits_one_more(@all()[..at], rest.all(), pivot, tile, mask)
+    prove @all()[..at + 1] == @all()[..at] + [mask]
     if mask & tile == 0 {
       rest.push(mask)
     } else if pivot == 0 {

@@ -22,6 +22,18 @@ pub inline fn has(mask: u32, index: Int) -> Bool {
 
 pub spec fn is_within(part: u32, whole: u32) -> Bool { part & ~whole == 0 }
 
+pub proof fn within_tile_by_tile(part: u32, whole: u32) {
+  claim is_within(part, whole) == every index in 0..32 {
+    if has(part, index) { has(whole, index) }
+  } by bits
+}
+
+pub proof fn parts_are_smaller(part: u32, whole: u32) {
+  claim if is_within(part, whole) {
+    part == whole or part.count_ones() < whole.count_ones()
+  } by bits
+}
+
 pub inline fn lowest(mask: u32) -> u32 {
   claim result == if mask == 0 { 0 } else { bit(mask.trailing_zeros()) } by bits
 

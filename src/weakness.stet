@@ -1,6 +1,6 @@
 // What it means for threads to have a weakness. These are the terms that claims are written in, and
 // none of them runs.
-import ./tiles { Tiles, has, is_odd, is_within }
+import ./tiles { Tiles, bit, has, is_odd, is_within }
 
 // Flipping all of these tiles changes no check.
 pub spec fn is_blind(threads: [Tiles], flip: Tiles) -> Bool {
@@ -14,6 +14,31 @@ pub spec fn is_lost(threads: [Tiles], erased: Tiles, tile: Int) -> Bool {
   }
 }
 
+// The tiles that an erasure takes for good.
+pub spec fn lost_tiles(threads: [Tiles], erased: Tiles) -> Tiles {
+  opaque
+
+  claim every tile in 0..32 { has(result, tile) == is_lost(threads, erased, tile) }
+
+  lost_before(threads, erased, 32)
+}
+
+spec fn lost_before(threads: [Tiles], erased: Tiles, end: Int) -> Tiles {
+  claim if end <= 32 {
+    every tile in 0..32 {
+      has(result, tile) == (tile < end and is_lost(threads, erased, tile))
+    }
+  }
+
+  if not (0 < end <= 32) { return 0 }
+  lost_before(threads, erased, end - 1)
+    | if is_lost(threads, erased, end - 1) { bit(end - 1) } else { 0 }
+}
+
+pub spec fn is_allowed(row: Tiles, allowance: Int, erased: Tiles) -> Bool {
+  is_within(erased, row) and erased.count_ones() <= allowance
+}
+
 // Whether some of the masks add up to this one. Taking none of them gives 0.
 pub spec fn is_sum_of(masks: [Tiles], sum: Tiles) -> Bool {
   last = masks.last() else return sum == 0
@@ -21,7 +46,70 @@ pub spec fn is_sum_of(masks: [Tiles], sum: Tiles) -> Bool {
   is_sum_of(rest, sum) or is_sum_of(rest, sum ^ last)
 }
 
+// The tiles that are in any of the masks.
+pub spec fn union_of(masks: [Tiles]) -> Tiles {
+  last = masks.last() else return 0
+  union_of(masks[..masks.size - 1]) | last
+}
+
 pub proof fn blind_spots_add(threads: [Tiles], a: Tiles, b: Tiles) {
   require is_blind(threads, a), is_blind(threads, b)
   claim is_blind(threads, a ^ b)
+}
+
+pub proof fn sums_are_blind(threads: [Tiles], row: Tiles, masks: [Tiles], sum: Tiles) {
+  require every mask in masks { is_blind(threads, mask) and is_within(mask, row) }
+  claim if is_sum_of(masks, sum) { is_blind(threads, sum) and is_within(sum, row) }
+
+  if masks.last() is some(last) {
+    sums_are_blind(threads, row, masks[..masks.size - 1], sum)
+    sums_are_blind(threads, row, masks[..masks.size - 1], sum ^ last)
+    if is_blind(threads, sum ^ last) { blind_spots_add(threads, sum ^ last, last) }
+  }
+}
+
+pub proof fn sums_are_in_union(masks: [Tiles], sum: Tiles) {
+  claim if is_sum_of(masks, sum) { is_within(sum, union_of(masks)) }
+
+  if masks.last() is some(last) {
+    sums_are_in_union(masks[..masks.size - 1], sum)
+    sums_are_in_union(masks[..masks.size - 1], sum ^ last)
+  }
+}
+
+pub proof fn masks_are_sums(masks: [Tiles]) {
+  claim is_sum_of(masks, 0)
+  claim every mask in masks { is_sum_of(masks, mask) }
+
+  if masks.size > 0 { masks_are_sums(masks[..masks.size - 1]) }
+}
+
+pub proof fn union_has(masks: [Tiles], tile: Int) {
+  require 0 <= tile < 32
+  claim has(union_of(masks), tile) == any mask in masks { has(mask, tile) }
+
+  if masks.size > 0 { union_has(masks[..masks.size - 1], tile) }
+}
+
+pub proof fn only_erased_tiles_are_lost(threads: [Tiles], erased: Tiles) {
+  claim is_within(lost_tiles(threads, erased), erased)
+
+  tiles.within_tile_by_tile(lost_tiles(threads, erased), erased)
+}
+
+// Erasing just the tiles that would be lost loses them all.
+pub proof fn losses_need_nothing_else(threads: [Tiles], erased: Tiles) {
+  claim every flip: Tiles {
+    if is_blind(threads, flip) and is_within(flip, erased) {
+      is_within(flip, lost_tiles(threads, erased))
+    }
+  } by {
+    tiles.within_tile_by_tile(flip, lost_tiles(threads, erased))
+  }
+}
+
+pub proof fn sums_with_one_more(masks: [Tiles], mask: Tiles) {
+  claim every sum: Tiles {
+    is_sum_of(masks + [mask], sum) == (is_sum_of(masks, sum) or is_sum_of(masks, sum ^ mask))
+  }
 }

@@ -1,0 +1,127 @@
+part of opponent
+
+// Each of these tiles is in a sum of the masks that holds no tile but these.
+spec fn can_lose(masks: [Tiles], loss: Tiles) -> Bool {
+  every tile in 0..32 {
+    if has(loss, tile) {
+      any flip: Tiles {
+        is_sum_of(masks, flip) and is_within(flip, loss) and has(flip, tile)
+      }
+    }
+  }
+}
+
+proof fn losses_are_real(threads: [Tiles], row: Tiles, masks: [Tiles], loss: Tiles) {
+  require every flip: Tiles {
+    is_sum_of(masks, flip) == (is_blind(threads, flip) and is_within(flip, row))
+  }
+
+  require can_lose(masks, loss)
+  claim is_within(loss, row) and lost_tiles(threads, loss) == loss
+
+  tiles.within_tile_by_tile(loss, row)
+  tiles.within_tile_by_tile(loss, lost_tiles(threads, loss))
+  weakness.only_erased_tiles_are_lost(threads, loss)
+}
+
+proof fn losses_are_searched(threads: [Tiles], row: Tiles, masks: [Tiles], erased: Tiles) {
+  require every flip: Tiles {
+    is_sum_of(masks, flip) == (is_blind(threads, flip) and is_within(flip, row))
+  }
+
+  require is_within(erased, row)
+  claim can_lose(masks, lost_tiles(threads, erased))
+    and is_within(lost_tiles(threads, erased), erased)
+
+  weakness.only_erased_tiles_are_lost(threads, erased)
+  weakness.losses_need_nothing_else(threads, erased)
+}
+
+proof fn reach_is_the_largest_loss(masks: [Tiles], taken: Tiles) {
+  claim can_lose(masks, union_of(masks))
+  claim every loss: Tiles {
+    if can_lose(masks, loss) {
+      is_within(loss, union_of(masks))
+        and loss.count_ones() <= union_of(masks).count_ones()
+        and if is_within(taken, loss) { taken.count_ones() <= loss.count_ones() }
+    }
+  } by {
+    tiles.within_tile_by_tile(loss, union_of(masks))
+    tiles.parts_are_smaller(loss, union_of(masks))
+    tiles.parts_are_smaller(taken, loss)
+  }
+
+  weakness.masks_are_sums(masks)
+  prove every flip: Tiles {
+    if is_sum_of(masks, flip) { is_within(flip, union_of(masks)) }
+  } by {
+    weakness.sums_are_in_union(masks, flip)
+  }
+
+  prove every tile in 0..32 {
+    if has(union_of(masks), tile) {
+      any mask in masks { has(mask, tile) }
+    }
+  } by {
+    weakness.union_has(masks, tile)
+  }
+}
+
+proof fn losses_that_spare(masks: [Tiles], rest: [Tiles], tile: Tiles) {
+  require every flip: Tiles {
+    is_sum_of(rest, flip) == (is_sum_of(masks, flip) and flip & tile == 0)
+  }
+
+  claim every loss: Tiles {
+    if can_lose(rest, loss) { can_lose(masks, loss) }
+  }
+
+  claim every loss: Tiles {
+    if can_lose(masks, loss) and loss & tile == 0 { can_lose(rest, loss) }
+  }
+}
+
+// The sums of the masks that avoid the tile are the sums of `rest`, and the others are those with
+// the pivot added.
+spec fn is_split(masks: [Tiles], rest: [Tiles], pivot: Tiles, tile: Tiles) -> Bool {
+  (pivot == 0 or pivot & tile != 0) and every flip: Tiles {
+    if flip & tile == 0 {
+      is_sum_of(masks, flip) == is_sum_of(rest, flip)
+    } else {
+      not is_sum_of(rest, flip) and is_sum_of(masks, flip) == is_sum_of(rest, flip ^ pivot)
+    }
+  }
+}
+
+proof fn splits_one_more(masks: [Tiles], rest: [Tiles], pivot: Tiles, tile: Tiles, mask: Tiles) {
+  require is_single(tile), is_split(masks, rest, pivot, tile)
+  claim if mask & tile == 0 { is_split(masks + [mask], rest + [mask], pivot, tile) }
+  claim if mask & tile != 0 and pivot == 0 { is_split(masks + [mask], rest, mask, tile) }
+  claim if mask & tile != 0 and pivot != 0 {
+    is_split(masks + [mask], rest + [mask ^ pivot], pivot, tile)
+  }
+
+  weakness.sums_with_one_more(masks, mask)
+  weakness.sums_with_one_more(rest, mask)
+  weakness.sums_with_one_more(rest, mask ^ pivot)
+  prove every flip: Tiles {
+    if mask & tile == 0 and flip & tile != 0 {
+      is_sum_of(masks + [mask], flip) == is_sum_of(rest + [mask], flip ^ pivot)
+    }
+  } by {
+    prove (flip ^ mask) ^ pivot == (flip ^ pivot) ^ mask
+    prove is_sum_of(masks, flip ^ mask) == is_sum_of(rest, (flip ^ mask) ^ pivot)
+  }
+
+  prove every flip: Tiles {
+    if mask & tile != 0 and pivot != 0 {
+      is_sum_of(masks + [mask], flip)
+        == is_sum_of(rest + [mask ^ pivot], if flip & tile == 0 { flip } else { flip ^ pivot })
+    }
+  } by {
+    prove (flip ^ mask) ^ pivot == flip ^ (mask ^ pivot)
+    prove (flip ^ pivot) ^ (mask ^ pivot) == flip ^ mask
+    prove ((flip ^ mask) & tile == 0) == (flip & tile != 0) by bits
+    cases flip & tile == 0
+  }
+}

@@ -6,17 +6,28 @@
 import ./echelon { Echelon }
 import ./evidence { Threads }
 import ./tiles { TileCount, Tiles, bit, has, is_single, is_within, lowest, max_tiles, members }
-import ./weakness { is_allowed, is_blind, is_sum_of, lost_tiles, union_of }
+import ./weakness { is_allowed, is_blind, is_stall, is_stuck, is_sum_of, lost_tiles, union_of }
 
 part proofs/opponent
 
 pub fn choose_erasure(row: Tiles, threads: Threads, allowance: TileCount) -> Tiles {
   claim result.count_ones() <= allowance
+  claim is_within(result, row) and (result == 0) == (row == 0)
+  claim terminates
 
-  // No erasure that's allowed takes more tiles for good.
+  // No erasure that's allowed takes more tiles for good, and if it takes any it erases no others.
+  claim lost_tiles(threads, result) == 0 or lost_tiles(threads, result) == result
   claim every other: Tiles {
     if is_allowed(row, allowance, other) {
       lost_tiles(threads, other).count_ones() <= lost_tiles(threads, result).count_ones()
+    }
+  }
+
+  // If any erasure that's allowed is a stall, so is this. Unless it takes tiles, none is smaller.
+  claim every other: Tiles {
+    if is_allowed(row, allowance, other) and is_stall(threads, other) {
+      is_stall(threads, result)
+        and (lost_tiles(threads, result) != 0 or result.count_ones() <= other.count_ones())
     }
   }
 
@@ -29,6 +40,10 @@ pub fn choose_erasure(row: Tiles, threads: Threads, allowance: TileCount) -> Til
 fn largest_loss(row: Tiles, threads: Threads, allowance: TileCount) -> Tiles? {
   claim if result is some(erased) {
     erased != 0 and is_allowed(row, allowance, erased) and lost_tiles(threads, erased) == erased
+  }
+
+  claim if result is some(erased) { is_stall(threads, erased) } by {
+    weakness.losses_are_stalls(threads, result else 0)
   }
 
   claim every other: Tiles {
@@ -70,6 +85,8 @@ fn search_losses(spots: BlindSpots, taken: Tiles, allowance: TileCount, edit bes
     }
   }
 
+  decreases (spots.reach & ~taken).count_ones()
+
   proof reach_is_the_largest_loss(spots.all(), taken)
   size = spots.reach.count_ones()
   if taken & ~spots.reach != 0 or taken.count_ones() > allowance { return }
@@ -79,10 +96,13 @@ fn search_losses(spots: BlindSpots, taken: Tiles, allowance: TileCount, edit bes
     return
   }
 
+  proof tiles.parts_are_smaller(spots.reach, taken)
   tile = lowest(spots.reach & ~taken)
+  proof one_less_to_decide(spots.reach, 0, taken, tile)
   search_losses(spots, taken | tile, allowance, edit best)
   rest = spots.sparing(tile)
   proof losses_that_spare(spots.all(), rest.all(), tile)
+  proof one_less_to_decide(spots.reach, rest.reach, taken, tile)
   search_losses(rest, taken, allowance, edit best)
 }
 
@@ -140,7 +160,15 @@ fn BlindSpots.sparing(self, tile: Tiles) -> BlindSpots {
 
 // The fewest tiles that can be erased so that no check has just one unknown.
 fn smallest_stall(row: Tiles, threads: Threads, allowance: TileCount) -> Tiles? {
-  claim if result is some(erased) { erased.count_ones() <= allowance }
+  claim if result is some(erased) {
+    is_allowed(row, allowance, erased) and is_stall(threads, erased)
+  }
+
+  claim every other: Tiles {
+    if is_allowed(row, allowance, other) and is_stall(threads, other) {
+      result is some(erased) and erased.count_ones() <= other.count_ones()
+    }
+  }
 
   var best: Tiles = 0
   search_stalls(threads, stalled_part(threads, row), 0, allowance, edit best)
@@ -155,7 +183,24 @@ fn search_stalls(
   allowance: TileCount,
   edit best: Tiles,
 ) {
-  claim best == old best or best.count_ones() <= allowance
+  proved require is_stuck(threads, reach)
+  claim best == old best or is_allowed(reach, allowance, best) and is_stall(threads, best)
+  claim if old best != 0 { best.count_ones() <= (old best).count_ones() }
+  claim every stall: Tiles {
+    if is_allowed(reach, allowance, stall)
+        and is_stall(threads, stall)
+        and is_within(taken, stall) {
+      best != 0 and best.count_ones() <= stall.count_ones()
+    }
+  }
+
+  decreases (reach & ~taken).count_ones()
+
+  prove every stall: Tiles {
+    if is_within(taken, stall) { taken == stall or taken.count_ones() < stall.count_ones() }
+  } by {
+    tiles.parts_are_smaller(taken, stall)
+  }
 
   limit = if best == 0 { allowance } else { min(allowance, best.count_ones() - 1) }
   if reach == 0 or taken & ~reach != 0 or taken.count_ones() > limit { return }
@@ -167,15 +212,32 @@ fn search_stalls(
 
   if taken.count_ones() == limit { return }
   tile = lowest(choices)
+  rest = stalled_part(threads, reach & ~tile)
+  proof one_less_to_decide(reach, rest, taken, tile)
+  prove every stall: Tiles {
+    if is_within(stall, reach) and is_within(taken, stall) and is_stuck(threads, stall) {
+      is_within(taken | tile, stall) or is_within(stall, rest)
+    }
+  } by {
+    prove is_within(taken | tile, stall) or is_within(stall, reach & ~tile) by bits
+  }
+
   search_stalls(threads, reach, taken | tile, allowance, edit best)
-  search_stalls(threads, stalled_part(threads, reach & ~tile), taken, allowance, edit best)
+  search_stalls(threads, rest, taken, allowance, edit best)
 }
 
 // A check that holds one taken tile has to be blocked with a second. This returns the tiles that
 // could block the check with the fewest such choices, or none if no check needs blocking.
 fn fewest_blockers(threads: [Tiles], reach: Tiles, taken: Tiles) -> Tiles? {
+  proved require is_stuck(threads, reach) and is_within(taken, reach)
+  claim (result is none) == is_stuck(threads, taken)
+  claim if result is some(choices) { choices != 0 and is_within(choices, reach & ~taken) }
+
   var fewest: Tiles? = none
-  for thread in threads {
+  for at, thread in threads {
+    invariant (fewest is none) == is_stuck(threads[..at], taken)
+    invariant if fewest is some(choices) { choices != 0 and is_within(choices, reach & ~taken) }
+
     if not is_single(thread & taken) { continue }
     choices = thread & reach & ~taken
     if fewest is some(other) and other.count_ones() <= choices.count_ones() { continue }
@@ -187,8 +249,20 @@ fn fewest_blockers(threads: [Tiles], reach: Tiles, taken: Tiles) -> Tiles? {
 
 // What's still unknown once single checks have restored all that they can.
 fn stalled_part(threads: [Tiles], erased: Tiles) -> Tiles {
+  claim is_stuck(threads, result) and is_within(result, erased)
+  claim every stall: Tiles {
+    if is_stuck(threads, stall) and is_within(stall, erased) { is_within(stall, result) }
+  }
+
   var unknowns = erased
   loop {
+    invariant is_within(unknowns, erased)
+    invariant every stall: Tiles {
+      if is_stuck(threads, stall) and is_within(stall, erased) { is_within(stall, unknowns) }
+    }
+
+    decreases unknowns.count_ones()
+
     ready = ready_tiles(threads, unknowns)
     if ready == 0 { return unknowns }
     unknowns &= ~ready
@@ -197,8 +271,19 @@ fn stalled_part(threads: [Tiles], erased: Tiles) -> Tiles {
 
 // The tiles that are the only unknown of some check.
 inline fn ready_tiles(threads: [Tiles], unknowns: Tiles) -> Tiles {
+  claim is_within(result, unknowns) and (result == 0) == is_stuck(threads, unknowns)
+  claim every stall: Tiles {
+    if is_stuck(threads, stall) and is_within(stall, unknowns) { stall & result == 0 }
+  }
+
   var ready: Tiles = 0
-  for thread in threads {
+  for at, thread in threads {
+    invariant is_within(ready, unknowns) and (ready == 0) == is_stuck(threads[..at], unknowns)
+    invariant every stall: Tiles {
+      if is_stuck(threads, stall) and is_within(stall, unknowns) { stall & ready == 0 }
+    }
+
+    proof lone_unknowns_are_in_no_stall(thread, unknowns)
     ready |= if is_single(thread & unknowns) { thread & unknowns } else { 0 }
   }
 
@@ -208,11 +293,11 @@ inline fn ready_tiles(threads: [Tiles], unknowns: Tiles) -> Tiles {
 // When the player can't be stalled, it makes them work. It adds one tile at a time, choosing the
 // one that leaves the fewest checks to start from.
 fn awkward_repair(row: Tiles, threads: Threads, allowance: TileCount) -> Tiles {
-  claim result.count_ones() <= allowance
+  claim is_allowed(row, allowance, result) and (result == 0) == (row == 0)
 
   var erased: Tiles = 0
   for count in 0..allowance {
-    invariant erased.count_ones() <= count
+    invariant erased.count_ones() == count and is_within(erased, row)
 
     tile = members(row & ~erased).min_by(tile => openings(threads, erased | bit(tile))) else break
     erased |= bit(tile)

@@ -1,6 +1,6 @@
 // What it means for threads to have a weakness. These are the terms that claims are written in, and
 // none of them runs.
-import ./tiles { Tiles, bit, has, is_odd, is_within }
+import ./tiles { Tiles, bit, has, is_odd, is_single, is_within }
 
 // Flipping all of these tiles changes no check.
 pub spec fn is_blind(threads: [Tiles], flip: Tiles) -> Bool {
@@ -33,6 +33,15 @@ spec fn lost_before(threads: [Tiles], erased: Tiles, end: Int) -> Tiles {
   if not (0 < end <= 32) { return 0 }
   lost_before(threads, erased, end - 1)
     | if is_lost(threads, erased, end - 1) { bit(end - 1) } else { 0 }
+}
+
+// No check has just one unknown.
+pub spec fn is_stuck(threads: [Tiles], unknowns: Tiles) -> Bool {
+  every thread in threads { not is_single(thread & unknowns) }
+}
+
+pub spec fn is_stall(threads: [Tiles], erased: Tiles) -> Bool {
+  erased != 0 and is_stuck(threads, erased)
 }
 
 pub spec fn is_allowed(row: Tiles, allowance: Int, erased: Tiles) -> Bool {
@@ -112,4 +121,30 @@ pub proof fn sums_with_one_more(masks: [Tiles], mask: Tiles) {
   claim every sum: Tiles {
     is_sum_of(masks + [mask], sum) == (is_sum_of(masks, sum) or is_sum_of(masks, sum ^ mask))
   }
+}
+
+pub proof fn losses_are_stalls(threads: [Tiles], erased: Tiles) {
+  claim if lost_tiles(threads, erased) == erased { is_stuck(threads, erased) }
+
+  prove every thread in threads {
+    if lost_tiles(threads, erased) == erased { not is_single(thread & erased) }
+  } by {
+    if is_single(thread & erased) { lone_unknowns_are_not_lost(threads, erased, thread) }
+  }
+}
+
+proof fn lone_unknowns_are_not_lost(threads: [Tiles], erased: Tiles, thread: Tiles) {
+  require threads.has(thread), is_single(thread & erased)
+  claim has(erased, (thread & erased).trailing_zeros())
+  claim not is_lost(threads, erased, (thread & erased).trailing_zeros())
+
+  prove every flip: Tiles {
+    if is_within(flip, erased) and has(flip, (thread & erased).trailing_zeros()) {
+      is_odd(thread & flip)
+    }
+  }
+}
+
+pub proof fn union_is_within(masks: [Tiles], whole: Tiles) {
+  claim if every mask in masks { is_within(mask, whole) } { is_within(union_of(masks), whole) }
 }

@@ -79,6 +79,15 @@ proof fn losses_that_spare(masks: [Tiles], rest: [Tiles], tile: Tiles) {
   claim every loss: Tiles {
     if can_lose(masks, loss) and loss & tile == 0 { can_lose(rest, loss) }
   }
+
+  claim is_within(union_of(rest), union_of(masks) & ~tile)
+
+  weakness.masks_are_sums(rest)
+  prove every mask in rest { is_within(mask, union_of(masks) & ~tile) } by {
+    weakness.sums_are_in_union(masks, mask)
+  }
+
+  weakness.union_is_within(rest, union_of(masks) & ~tile)
 }
 
 // The sums of the masks that avoid the tile are the sums of `rest`, and the others are those with
@@ -124,4 +133,23 @@ proof fn splits_one_more(masks: [Tiles], rest: [Tiles], pivot: Tiles, tile: Tile
     prove ((flip ^ mask) & tile == 0) == (flip & tile != 0) by bits
     cases flip & tile == 0
   }
+}
+
+proof fn one_less_to_decide(reach: Tiles, rest: Tiles, taken: Tiles, tile: Tiles) {
+  require tile != 0, is_within(tile, reach & ~taken), is_within(rest, reach & ~tile)
+  claim (rest & ~taken).count_ones() < (reach & ~taken).count_ones()
+  claim (reach & ~(taken | tile)).count_ones() < (reach & ~taken).count_ones()
+
+  tiles.parts_are_smaller(reach & ~(taken | tile), reach & ~taken)
+  tiles.parts_are_smaller(rest & ~taken, reach & ~taken)
+}
+
+proof fn lone_unknowns_are_in_no_stall(thread: Tiles, unknowns: Tiles) {
+  claim every stall: Tiles {
+    if is_single(thread & unknowns)
+        and is_within(stall, unknowns)
+        and not is_single(thread & stall) {
+      stall & thread & unknowns == 0
+    }
+  } by bits
 }

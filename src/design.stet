@@ -68,9 +68,10 @@ pub fn Design.cut(edit self, index: Int) {
 
 // Lights the tiles, and lets the opponent erase some.
 pub fn Design.attack(self, board: Tiles) -> Evidence {
+  proved require is_within(board, @round.row())
   claim 1 <= result.hidden.count_ones() <= @round.erasures
   claim is_within(result.hidden, @round.row())
-  claim if board & ~@round.row() == 0 { result.fits(board) }
+  claim result.fits(board)
 
   erased = opponent.choose_erasure(@round.row(), @threads, @round.erasures)
   observe(@round.row(), board, @threads, erased)

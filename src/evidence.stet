@@ -1,6 +1,7 @@
 // What the player can see after an erasure. The erased lights aren't kept, here or anywhere else,
 // so nothing that's worked out from Evidence can depend on them.
-import ./tiles { Tile, Tiles, bit, has, is_odd, is_within, max_tiles }
+import ./tiles { Tile, Tiles, bit, has, is_odd, is_within, longest_row, max_tiles }
+import ./weakness { is_blind, is_lost }
 
 // The tiles that each check is tied to. More checks than tiles could tell nothing more.
 pub type Threads = List<Tiles> where it.size <= max_tiles
@@ -11,12 +12,25 @@ pub type Checks = u32
 // A check remembers whether an odd number of its tiles were lit.
 pub data Check { tiles: Tiles, is_odd: Bool }
 
-pub data Evidence {
-  row: Tiles,
-  hidden: Tiles,
-  lit: Tiles,  // These are only the visible ones.
-  checks: List<Check>,
+pub type Evidence {
+  pub readonly row: Tiles,
+  pub readonly hidden: Tiles,
+  pub readonly lit: Tiles,  // These are only the visible ones.
+  pub readonly checks: List<Check>,
 } where checks.size <= max_tiles
+  claim is_within(@row, longest_row)
+    and is_within(@hidden, @row)
+    and is_within(@lit, @row & ~@hidden)
+  claim every check in @checks { is_within(check.tiles, @row) }
+
+  // The evidence never contradicts itself, so a claim about every board that fits isn't empty.
+  claim any board: Tiles { is_fit(board, @row, @hidden, @lit, @checks) }
+
+pub spec fn is_fit(board: Tiles, row: Tiles, hidden: Tiles, lit: Tiles, checks: [Check]) -> Bool {
+  is_within(board, row) and board & ~hidden == lit and every check in checks {
+    ((board & check.tiles).count_ones() % 2 == 1) == check.is_odd
+  }
+}
 
 // Whether two boards give each of these threads the same parity.
 pub spec fn have_same_checks(threads: [Tiles], a: Tiles, b: Tiles) -> Bool {
@@ -41,9 +55,11 @@ pub spec fn Evidence.threads(self) -> [Tiles] { @checks.map(check => check.tiles
 
 // Has each check remember the board, which is the set of lit tiles, and then erases some of it.
 pub fn observe(row: Tiles, board: Tiles, threads: Threads, erased: Tiles) -> Evidence {
+  proved require is_within(row, longest_row) and is_within(board, row) and is_within(erased, row)
+  proved require every thread in threads { is_within(thread, row) }
   claim result.row == row and result.hidden == erased and result.threads() == threads
   claim result.lit & erased == 0
-  claim if board & ~row == 0 { result.fits(board) }
+  claim result.fits(board)
 
   // The boards that fit are just those that the player's threads can't tell from the real one.
   claim every other: Tiles {
@@ -54,36 +70,84 @@ pub fn observe(row: Tiles, board: Tiles, threads: Threads, erased: Tiles) -> Evi
   }
 
   checks = threads.map(tiles => Check { tiles, is_odd: is_odd(board & tiles) })
+  prove is_fit(board, row, erased, board & ~erased, checks)
   Evidence { row, hidden: erased, lit: board & ~erased, checks }
 }
 
 // Whether a board agrees with every visible tile and every check.
 pub fn Evidence.fits(self, board: Tiles) -> Bool {
-  claim result
-    == (board & ~@row == 0 and board & ~@hidden == @lit and every check in @checks {
-      ((board & check.tiles).count_ones() % 2 == 1) == check.is_odd
-    })
+  claim result == is_fit(board, @row, @hidden, @lit, @checks)
 
   board & ~@row == 0
     and board & ~@hidden == @lit
     and @checks.all(check => is_odd(board & check.tiles) == check.is_odd)
 }
 
+// Two boards that fit all the visible evidence disagree about this tile.
+pub spec fn Evidence.disputes(self, tile: Int) -> Bool {
+  0 <= tile < 32
+    and any a: Tiles, b: Tiles { @fits(a) and @fits(b) and has(a, tile) != has(b, tile) }
+}
+
+// The boards that fit differ from any one of them by a blind spot.
+pub proof fn fits_differ_blindly(evidence: Evidence, a: Tiles, b: Tiles) {
+  require evidence.fits(a)
+  claim evidence.fits(b)
+    == (is_within(a ^ b, evidence.hidden) and is_blind(evidence.threads(), a ^ b))
+
+  tiles.parities_add(a, b)
+  prove every at, check in evidence.checks {
+    is_odd(evidence.threads()[at] & (a ^ b)) == (is_odd(b & check.tiles) != check.is_odd)
+  }
+}
+
+pub proof fn disputed_tiles_are_lost(evidence: Evidence, tile: Int) {
+  claim evidence.disputes(tile) == is_lost(evidence.threads(), evidence.hidden, tile)
+
+  prove every a: Tiles, b: Tiles {
+    if 0 <= tile < 32 and evidence.fits(a) and evidence.fits(b) and has(a, tile) != has(b, tile) {
+      is_lost(evidence.threads(), evidence.hidden, tile)
+    }
+  } by {
+    fits_differ_blindly(evidence, a, b)
+  }
+
+  prove every a: Tiles, flip: Tiles {
+    if 0 <= tile < 32
+        and evidence.fits(a)
+        and is_blind(evidence.threads(), flip)
+        and is_within(flip, evidence.hidden)
+        and has(flip, tile) {
+      evidence.disputes(tile)
+    }
+  } by {
+    prove a ^ (a ^ flip) == flip
+    fits_differ_blindly(evidence, a, a ^ flip)
+  }
+}
+
 // Makes an erased tile visible again.
 pub fn Evidence.restore(edit self, tile: Tile, is_lit: Bool) {
   require has(@hidden, tile)
+  proved require any board: Tiles { @fits(board) and has(board, tile) == is_lit }
   claim @hidden == old @hidden & ~bit(tile)
   claim @row == old @row and @checks == old @checks
 
   // It rules out the boards that have the other light there, and lets no new one in.
-  claim if old @lit & old @hidden == 0 {
-    every board: Tiles {
-      @fits(board) == ((old self).fits(board) and has(board, tile) == is_lit)
-    }
+  claim every board: Tiles {
+    @fits(board) == ((old self).fits(board) and has(board, tile) == is_lit)
   }
 
+  spec before = self
   @hidden &= ~bit(tile)
   if is_lit { @lit |= bit(tile) }
+  prove every board: Tiles {
+    if before.fits(board) and has(board, tile) == is_lit {
+      is_fit(board, @row, @hidden, @lit, @checks)
+    }
+  } by {
+    prove board & ~@hidden == @lit
+  }
 }
 
 // The sum of some checks holds the tiles that are in an odd number of them, and is odd if an odd

@@ -1,8 +1,13 @@
 // Works out what the evidence says about an erased tile. The elimination only proposes answers.
 // Each one passes through `deduce` or `all_twins`, which is where the claims are proved.
-import ./echelon { Echelon }
-import ./evidence { Check, Checks, Evidence }
-import ./tiles { Tile, Tiles, bit, has, is_odd, is_single, members }
+import ./echelon { Echelon, sums_notice_all }
+import ./evidence {
+  Check, Checks, Evidence, are_among, disputed_tiles_are_lost, fits_differ_blindly, mixed_tiles,
+}
+import ./tiles { Tile, Tiles, bit, has, is_odd, is_single, is_within, max_tiles, members }
+import ./weakness
+
+part proofs/solver
 
 // Adding up `checks` gives `sum`, whose only unknown is `tile`.
 pub data Deduction { tile: Tile, is_lit: Bool, checks: Checks, sum: Check }
@@ -18,12 +23,20 @@ pub spec fn follows(evidence: Evidence, deduction: Deduction) -> Bool {
   }
 }
 
+// The erased tiles that are left when these checks are added up.
+pub spec fn unknowns_in(evidence: Evidence, checks: Checks) -> Tiles {
+  mixed_tiles(evidence.threads(), checks) & evidence.hidden
+}
+
 // The tiles that the two boards disagree about.
 pub fn Twins.disputed(self) -> Tiles { @first ^ @second }
 
 // What the chosen checks settle when they're added up, if that leaves just one unknown.
 pub fn deduce(evidence: Evidence, checks: Checks) -> Deduction? {
   claim if result is some(deduction) { follows(evidence, deduction) }
+  claim (result is not none) == is_single(unknowns_in(evidence, checks))
+  claim if result is some(deduction) { unknowns_in(evidence, checks) == bit(deduction.tile) }
+  claim never panics
 
   sum = evidence.combine(checks)
   unknowns = sum.tiles & evidence.hidden
@@ -46,7 +59,19 @@ pub fn next_step(evidence: Evidence, wanted: Tiles) -> Deduction? {
     follows(evidence, deduction) and has(wanted, deduction.tile)
   }
 
-  for checks in proposals(evidence) {
+  // Every tile that can be recovered has a step.
+  claim if result is none {
+    every tile in 0..max_tiles {
+      if has(wanted & evidence.hidden, tile) { evidence.disputes(tile) }
+    }
+  }
+
+  claim never panics
+
+  sets = proposals(evidence)
+  for at, checks in sets {
+    invariant every earlier in sets[..at] { not settles(evidence, earlier, wanted) }
+
     if deduce(evidence, checks) is some(deduction) and has(wanted, deduction.tile) {
       return deduction
     }
@@ -64,6 +89,8 @@ pub fn judge(evidence: Evidence, tile: Tile) -> Verdict {
       and has(twins.first, tile) != has(twins.second, tile)
   }
 
+  claim never panics
+
   if next_step(evidence, bit(tile)) is some(deduction) { return :settled(deduction) }
 
   twins = all_twins(evidence).first_where(pair => has(pair.disputed(), tile))
@@ -75,12 +102,40 @@ pub fn judge(evidence: Evidence, tile: Tile) -> Verdict {
 // first. They all have the same first board.
 pub fn all_twins(evidence: Evidence) -> List<Twins> {
   claim every twins in result { evidence.fits(twins.first) and evidence.fits(twins.second) }
+  claim every twins in result {
+    twins.first == result[0].first and twins.first != twins.second
+  }
+
+  claim every tile in 0..32 {
+    if evidence.disputes(tile) {
+      any twins in result { has(twins.disputed(), tile) }
+    }
+  }
+
+  claim never panics
 
   echelon = eliminate(evidence)
   first = some_board(evidence, echelon)
   var found = List<Twins>()
-  for spot in echelon.blind_spots().sorted_by(spot => spot.count_ones()) {
+  masks = echelon.blind_spots()
+  prove every tile in 0..32 {
+    if evidence.disputes(tile) {
+      any spot in masks { has(spot, tile) }
+    }
+  } by {
+    disputed_tiles_are_in_spots(evidence, masks, tile)
+  }
+
+  spots = masks.sorted_by(spot => spot.count_ones())
+  for at, spot in spots {
+    invariant found.size == at
+    invariant every done, twins in found {
+      twins.first == first and twins.disputed() == spots[done] and evidence.fits(twins.second)
+    }
+
     second = first ^ spot
+    prove first ^ second == spot
+    proof fits_differ_blindly(evidence, first, second)
     if not (evidence.fits(first) and evidence.fits(second)) { panic("a twin doesn't fit") }
     found.push(Twins { first, second })
   }
@@ -90,21 +145,77 @@ pub fn all_twins(evidence: Evidence) -> List<Twins> {
 
 // A board that fits, with the free tiles dark.
 fn some_board(evidence: Evidence, echelon: Echelon) -> Tiles {
+  proved require is_for(echelon, evidence)
+  claim evidence.fits(result)
+
   var board = evidence.lit
-  for pivot in members(echelon.pivots) {
-    sum = evidence.combine(echelon.sources(pivot))
-    if sum.is_odd != is_odd(evidence.lit & sum.tiles) { board |= bit(pivot) }
+  for pivot in 0..max_tiles {
+    invariant is_within(board ^ evidence.lit, echelon.pivots & (bit(pivot) - 1))
+    invariant every done in 0..pivot {
+      if has(echelon.pivots, done) { has(board, done) == has_to_be_lit(evidence, echelon, done) }
+    }
+
+    if has(echelon.pivots, pivot) and has_to_be_lit(evidence, echelon, pivot) {
+      board |= bit(pivot)
+    }
+  }
+
+  prove every real: Tiles {
+    if evidence.fits(real) { evidence.fits(board) }
+  } by {
+    pivots_make_it_fit(evidence, echelon, board, real)
   }
 
   board
 }
 
+// Whether a pivot is lit when the free tiles are dark.
+fn has_to_be_lit(evidence: Evidence, echelon: Echelon, pivot: Tile) -> Bool {
+  sum = evidence.combine(echelon.sources(pivot))
+  sum.is_odd != is_odd(evidence.lit & sum.tiles)
+}
+
 // Sets of checks that might leave one unknown, smallest first. Elimination misses no tile, but its
 // sums can be longer than a person would choose, so the short ones are all tried too.
 fn proposals(evidence: Evidence) -> List<Checks> {
+  claim every tile in 0..max_tiles {
+    if has(evidence.hidden, tile) and not evidence.disputes(tile) {
+      any checks in result { unknowns_in(evidence, checks) == bit(tile) }
+    }
+  }
+
+  sets = isolating_sets(evidence) + short_sets(evidence.checks.size)
+  sets.sorted_by(checks => (checks.count_ones(), checks))
+}
+
+fn isolating_sets(evidence: Evidence) -> List<Checks> {
+  claim every tile in 0..max_tiles {
+    if has(evidence.hidden, tile) and not evidence.disputes(tile) {
+      any checks in result { unknowns_in(evidence, checks) == bit(tile) }
+    }
+  }
+
   echelon = eliminate(evidence)
-  var sets = members(echelon.pivots).filter_map(pivot => echelon.isolate(pivot))
-  count = evidence.checks.size
+  var sets = List<Checks>()
+  for tile in 0..max_tiles {
+    invariant every done in 0..tile {
+      if has(evidence.hidden, done) and not evidence.disputes(done) {
+        any checks in sets { unknowns_in(evidence, checks) == bit(done) }
+      }
+    }
+
+    proof disputed_tiles_are_lost(evidence, tile)
+    if echelon.isolate(tile) is some(checks) { sets.push(checks) }
+  }
+
+  sets
+}
+
+// Every set of one, two or three checks.
+fn short_sets(count: Int) -> List<Checks> {
+  require 0 <= count <= max_tiles
+
+  var sets = List<Checks>()
   for a in 0..count {
     sets.push(bit(a))
     for b in a + 1..count {
@@ -113,15 +224,11 @@ fn proposals(evidence: Evidence) -> List<Checks> {
     }
   }
 
-  sets.sorted_by(checks => (checks.count_ones(), checks))
+  sets
 }
 
 fn eliminate(evidence: Evidence) -> Echelon {
-  Echelon(evidence.checks.map(check => check.tiles), evidence.hidden)
-}
+  claim is_for(result, evidence)
 
-proof fn one_unknown(board: Tiles, tiles: Tiles, hidden: Tiles) {
-  require is_single(tiles & hidden)
-  claim is_odd(board & tiles)
-    == (has(board, (tiles & hidden).trailing_zeros()) != is_odd(board & ~hidden & tiles)) by bits
+  Echelon(evidence.checks.map(check => check.tiles), evidence.hidden)
 }

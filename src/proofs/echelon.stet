@@ -185,3 +185,21 @@ proof fn holds_a_free_tile(sum: Tiles, unknowns: Tiles, pivots: Tiles, tile: Til
   claim (sum & ~pivots).trailing_zeros() < max_tiles
   claim has(unknowns & ~pivots & sum, (sum & ~pivots).trailing_zeros())
 }
+
+pub proof fn sums_notice_all(echelon: Echelon, flip: Tiles) {
+  require is_within(flip, echelon.unknowns)
+  require every pivot in 0..max_tiles {
+    if has(echelon.pivots, pivot) {
+      not is_odd(mixed_tiles(echelon.threads, echelon.sources(pivot)) & flip)
+    }
+  }
+
+  claim is_blind(echelon.threads, flip)
+
+  prove every pivot, sum in echelon.sums { not is_odd(sum.unknowns & flip) } by {
+    prove is_made_from(sum, echelon.threads, echelon.unknowns)
+    prove sum.unknowns & flip == mixed_tiles(echelon.threads, echelon.sources(pivot)) & flip
+  }
+
+  prove all_miss(echelon.sums, flip)
+}

@@ -1,6 +1,6 @@
 // Gauss-Jordan elimination on bit masks, where adding two checks is an exclusive or. It looks only
 // at which unknown tiles each check holds, so its answers are the same however the tiles are lit.
-import ./evidence { Checks, Threads, are_among, mixed_tiles }
+import ./evidence { Checks, Threads, are_among, mixed_tiles, one_check }
 import ./tiles { Tile, Tiles, bit, has, is_odd, is_within, longest_row, max_tiles, parities_add }
 import ./weakness { is_blind, is_lost, is_sum_of }
 

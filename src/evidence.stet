@@ -47,6 +47,13 @@ pub spec fn mixed_tiles(threads: [Tiles], chosen: Checks) -> Tiles {
   mixed_tiles(threads[..index], chosen) ^ if index < 32 and has(chosen, index) { last } else { 0 }
 }
 
+pub proof fn no_checks_hold_nothing(threads: [Tiles]) { claim mixed_tiles(threads, 0) == 0 }
+
+pub proof fn one_check(threads: [Tiles], index: Int) {
+  require 0 <= index < 32
+  claim mixed_tiles(threads, bit(index)) == if index < threads.size { threads[index] } else { 0 }
+}
+
 pub proof fn mixes_add(threads: [Tiles], a: Checks, b: Checks) {
   claim mixed_tiles(threads, a ^ b) == mixed_tiles(threads, a) ^ mixed_tiles(threads, b)
 }
@@ -131,6 +138,7 @@ pub fn Evidence.restore(edit self, tile: Tile, is_lit: Bool) {
   require has(@hidden, tile)
   proved require any board: Tiles { @fits(board) and has(board, tile) == is_lit }
   claim @hidden == old @hidden & ~bit(tile)
+  claim @lit & ~bit(tile) == old @lit
   claim @row == old @row and @checks == old @checks
 
   // It rules out the boards that have the other light there, and lets no new one in.
@@ -168,7 +176,7 @@ pub fn Evidence.combine(self, chosen: Checks) -> Check {
   }
 
   claim result.tiles == mixed_tiles(@threads(), chosen)
-  claim @is_sum(chosen, result)
+  claim @is_sum(chosen, result) and is_within(result.tiles, @row)
 
   var sum = Check { tiles: 0, is_odd: false }
   for index, check in @checks {

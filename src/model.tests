@@ -1,6 +1,8 @@
 // Slow, plain versions of the rules, written from SPEC.md. They call none of the program's code.
 import random
 
+const punctuation = ascii_set(",.:")
+
 pub fn holds(mask: u32, index: Int) -> Bool { (mask >> index) & 1 == 1 }
 
 // Every subset of a row of this length.
@@ -27,7 +29,7 @@ pub fn random_mask(edit rng: random.Rng, tile_count: Int) -> u32 { u32(rng.below
 pub fn random_threads(edit rng: random.Rng, tile_count: Int) -> List<u32> {
   is_sparse = rng.chance(0.3)
   var threads = List<u32>()
-  for _ in 0..rng.below(tile_count + 2) {
+  for _ in 0..rng.below(min(tile_count + 1, 26) + 1) {
     mask = random_mask(edit rng, tile_count)
     threads.push(if is_sparse { mask & random_mask(edit rng, tile_count) } else { mask })
   }
@@ -46,4 +48,28 @@ pub fn unnoticed_flips(tile_count: Int, threads: [u32]) -> List<u32> {
 
 pub fn lost_tiles(unnoticed: [u32], erased: u32) -> u32 {
   disputed(unnoticed.filter(flip => flip & ~erased == 0))
+}
+
+// The tiles that a sentence names, which are its words of one letter.
+pub fn named_tiles(text: Str) -> u32 {
+  var tiles: u32 = 0
+  for word in bare_words(text) {
+    if word.size == 1 and 'a' <= word[0] <= 'z' { tiles |= u32(1) << (word[0] - 'a') }
+  }
+
+  tiles
+}
+
+pub fn named_numbers(text: Str) -> List<Int> { bare_words(text).filter_map(word => word.to_int()) }
+
+fn bare_words(text: Str) -> List<Text> {
+  text.words().map(word => copy word.trim_chars(punctuation))
+}
+
+// The part of a text that's between two others, whichever lines it's on.
+pub fn between(text: Str, start: Str, end: Str) -> Text {
+  unwrapped = text.replace("\n", " ")
+  (_, some(rest)) = unwrapped.cut_text(start) else panic("no {start} in {text}")
+  (part, some(_)) = rest.cut_text(end) else panic("no {end} in {text}")
+  part
 }

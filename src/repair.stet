@@ -2,8 +2,9 @@
 // evidence and not by the erased lights, so a reply gives nothing away, and a lucky guess can't
 // restore an unrecoverable tile.
 import ./evidence { Evidence }
-import ./solver { Deduction, Twins, follows }
-import ./tiles { Tile, Tiles, has }
+import ./solver { Deduction, Twins, follows, is_explained }
+import ./tiles { Tile, Tiles, has, is_single }
+import ./weakness { is_stuck }
 
 pub type Repair {
   pub readonly evidence: Evidence,
@@ -16,6 +17,13 @@ pub type Answer = right(Deduction) | wrong(Deduction) | guess(Twins)
 
 // The first hint about a tile says where to look, and later ones work it out.
 pub data Hint { step: Deduction, is_worked: Bool }
+
+// The step is right, its working holds up, and it mixes checks only if none has just one unknown.
+pub spec fn is_true_hint(evidence: Evidence, step: Deduction) -> Bool {
+  follows(evidence, step)
+    and is_explained(evidence, step)
+    and (is_single(step.checks) or is_stuck(evidence.threads(), evidence.hidden))
+}
 
 pub fn Repair.new(evidence: Evidence) -> Repair { Repair { evidence, erased: evidence.hidden } }
 
@@ -38,6 +46,10 @@ pub fn Repair.answer(edit self, tile: Tile, is_lit: Bool) -> Answer {
     }
   }
 
+  claim if result is :right(step) | :wrong(step) {
+    step.tile == tile and is_explained(@evidence, step)
+  }
+
   claim if result is :guess(twins) {
     identical(self, old self)
       and @evidence.fits(twins.first)
@@ -48,7 +60,10 @@ pub fn Repair.answer(edit self, tile: Tile, is_lit: Bool) -> Answer {
   match solver.judge(@evidence, tile) {
     :unrecoverable(twins) => :guess(twins)
     :settled(step) => {
+      spec others = step.sum.tiles & ~tiles.bit(tile)
+      spec lit_before = @evidence.lit
       @evidence.restore(tile, step.is_lit)
+      prove @evidence.lit & others == lit_before & others by bits
       if step.is_lit == is_lit { return :right(step) }
       @slips |= tiles.bit(tile)
       :wrong(step)
@@ -58,7 +73,11 @@ pub fn Repair.answer(edit self, tile: Tile, is_lit: Bool) -> Answer {
 
 // Returns none if nothing more can be restored.
 pub fn Repair.hint(edit self) -> Hint? {
-  claim if result is some(hint) { follows(@evidence, hint.step) }
+  claim if result is some(hint) { is_true_hint(@evidence, hint.step) }
+  claim (result is none) == every tile in 0..32 {
+    if has(@evidence.hidden, tile) { @evidence.disputes(tile) }
+  }
+
   claim identical(@evidence, old @evidence)
 
   step = try solver.next_step(@evidence, @evidence.hidden)

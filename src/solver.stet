@@ -3,6 +3,7 @@
 import ./echelon { Echelon, sums_notice_all }
 import ./evidence {
   Check, Checks, Evidence, are_among, disputed_tiles_are_lost, fits_differ_blindly, mixed_tiles,
+  no_checks_hold_nothing, one_check,
 }
 import ./tiles { Tile, Tiles, bit, has, is_odd, is_single, is_within, max_tiles, members }
 import ./weakness
@@ -23,6 +24,18 @@ pub spec fn follows(evidence: Evidence, deduction: Deduction) -> Bool {
   }
 }
 
+// The working that a player is shown holds up. Its checks exist and add up to its sum, every other
+// tile in that is visible, and those leave the tile just this light.
+pub spec fn is_explained(evidence: Evidence, step: Deduction) -> Bool {
+  others = step.sum.tiles & ~bit(step.tile)
+  step.checks != 0
+    and are_among(step.checks, evidence.checks.size)
+    and evidence.is_sum(step.checks, step.sum)
+    and has(step.sum.tiles, step.tile)
+    and is_within(others, evidence.row & ~evidence.hidden)
+    and step.is_lit == (step.sum.is_odd != is_odd(evidence.lit & others))
+}
+
 // The erased tiles that are left when these checks are added up.
 pub spec fn unknowns_in(evidence: Evidence, checks: Checks) -> Tiles {
   mixed_tiles(evidence.threads(), checks) & evidence.hidden
@@ -36,8 +49,14 @@ pub fn deduce(evidence: Evidence, checks: Checks) -> Deduction? {
   claim if result is some(deduction) { follows(evidence, deduction) }
   claim (result is not none) == is_single(unknowns_in(evidence, checks))
   claim if result is some(deduction) { unknowns_in(evidence, checks) == bit(deduction.tile) }
+  claim if result is some(deduction) {
+    deduction.checks == checks
+      and if are_among(checks, evidence.checks.size) { is_explained(evidence, deduction) }
+  }
+
   claim never panics
 
+  proof no_checks_hold_nothing(evidence.threads())
   sum = evidence.combine(checks)
   unknowns = sum.tiles & evidence.hidden
   if not is_single(unknowns) { return none }
@@ -49,6 +68,7 @@ pub fn deduce(evidence: Evidence, checks: Checks) -> Deduction? {
     one_unknown(board, sum.tiles, evidence.hidden)
   }
 
+  proof the_others_are_visible(sum.tiles, evidence.row, evidence.hidden, evidence.lit)
   Deduction { tile, is_lit: sum.is_odd != is_odd(evidence.lit & sum.tiles), checks, sum }
 }
 
@@ -56,7 +76,17 @@ pub fn deduce(evidence: Evidence, checks: Checks) -> Deduction? {
 // checks as it can, if three are enough.
 pub fn next_step(evidence: Evidence, wanted: Tiles) -> Deduction? {
   claim if result is some(deduction) {
-    follows(evidence, deduction) and has(wanted, deduction.tile)
+    follows(evidence, deduction)
+      and is_explained(evidence, deduction)
+      and has(wanted, deduction.tile)
+  }
+
+  // It mixes checks only if none will do alone.
+  claim if result is some(deduction) and not is_single(deduction.checks) {
+    every check in evidence.checks {
+      not (is_single(check.tiles & evidence.hidden)
+        and is_within(check.tiles & evidence.hidden, wanted))
+    }
   }
 
   // Every tile that can be recovered has a step.
@@ -73,6 +103,8 @@ pub fn next_step(evidence: Evidence, wanted: Tiles) -> Deduction? {
     invariant every earlier in sets[..at] { not settles(evidence, earlier, wanted) }
 
     if deduce(evidence, checks) is some(deduction) and has(wanted, deduction.tile) {
+      prove is_single(checks) or checks.count_ones() > 1
+      proof single_checks_came_first(evidence, sets, at, wanted)
       return deduction
     }
   }
@@ -83,6 +115,7 @@ pub fn next_step(evidence: Evidence, wanted: Tiles) -> Deduction? {
 pub fn judge(evidence: Evidence, tile: Tile) -> Verdict {
   require has(evidence.hidden, tile)
   claim if result is :settled(deduction) { deduction.tile == tile and follows(evidence, deduction) }
+  claim if result is :settled(deduction) { is_explained(evidence, deduction) }
   claim if result is :unrecoverable(twins) {
     evidence.fits(twins.first)
       and evidence.fits(twins.second)
@@ -184,11 +217,16 @@ fn proposals(evidence: Evidence) -> List<Checks> {
     }
   }
 
+  claim every checks in result { are_among(checks, evidence.checks.size) }
+  claim every index in 0..evidence.checks.size { result.has(bit(index)) }
+  claim is_smallest_first(result)
+
   sets = isolating_sets(evidence) + short_sets(evidence.checks.size)
   sets.sorted_by(checks => (checks.count_ones(), checks))
 }
 
 fn isolating_sets(evidence: Evidence) -> List<Checks> {
+  claim every checks in result { are_among(checks, evidence.checks.size) }
   claim every tile in 0..max_tiles {
     if has(evidence.hidden, tile) and not evidence.disputes(tile) {
       any checks in result { unknowns_in(evidence, checks) == bit(tile) }
@@ -214,6 +252,8 @@ fn isolating_sets(evidence: Evidence) -> List<Checks> {
 // Every set of one, two or three checks.
 fn short_sets(count: Int) -> List<Checks> {
   require 0 <= count <= max_tiles
+  claim every checks in result { are_among(checks, count) }
+  claim every index in 0..count { result.has(bit(index)) }
 
   var sets = List<Checks>()
   for a in 0..count {

@@ -101,7 +101,11 @@ pub fn members(mask: u32) -> List<Int> {
   found
 }
 
-pub fn letter(tile: Tile) -> Text { "{Char(u8('a' + tile))}" }
+pub fn letter(tile: Tile) -> Text {
+  claim result.size == 1 and result[0] == "abcdefghijklmnopqrstuvwxyz"[tile]
+
+  "{Char(u8('a' + tile))}"
+}
 
 // Reads letters and ranges in any order, such as "abd", "a b d" or "a-d, g".
 pub fn parse(text: Str) -> Tiles? {

@@ -2,8 +2,8 @@
 import ./design { Design, Refusal, Round }
 import ./evidence { Checks, Evidence }
 import ./picture
-import ./repair { Hint }
-import ./solver { Deduction }
+import ./repair { Hint, is_true_hint }
+import ./solver { Deduction, is_explained }
 import ./tiles { Tiles, bit, is_single, letter, members }
 
 const page_width = 78
@@ -82,6 +82,8 @@ pub fn erasure(evidence: Evidence) -> Text {
 }
 
 pub fn hint(evidence: Evidence, given: Hint) -> Text {
+  proved require is_true_hint(evidence, given.step)
+
   if given.is_worked { return say(working(evidence, given.step)) }
 
   checks = given.step.checks
@@ -95,6 +97,8 @@ pub fn hint(evidence: Evidence, given: Hint) -> Text {
 
 // Spells out a deduction. The tile may have been restored since it was made.
 pub fn working(evidence: Evidence, step: Deduction) -> Text {
+  proved require is_explained(evidence, step)
+
   source = if is_single(step.checks) { "Check" } else { "The mix of checks" }
   memory = "{source} {check_list(step.checks)} holds {tile_list(step.sum.tiles)}"
   others_lit = (evidence.lit & step.sum.tiles & ~bit(step.tile)).count_ones()

@@ -1,10 +1,5 @@
 part of echelon
 
-proof fn one_check(threads: [Tiles], index: Int) {
-  require 0 <= index < 32
-  claim mixed_tiles(threads, bit(index)) == if index < threads.size { threads[index] } else { 0 }
-}
-
 proof fn spot_is_missed(sum: Tiles, pivots: Tiles, pivot: Tile, free: Tile, spot: Tiles) {
   require spot & ~pivots == bit(free)
   require sum == 0 or sum & pivots == bit(pivot) and has(spot & pivots, pivot) == has(sum, free)

@@ -68,3 +68,31 @@ proof fn one_pivot(sum: Tiles, pivots: Tiles, pivot: Tile, lit: Tiles, board: Ti
   require has(board, pivot) == (is_odd(real & sum) != is_odd(lit & sum))
   claim not is_odd(sum & (real ^ board)) by bits
 }
+
+spec fn is_smallest_first(sets: [Checks]) -> Bool {
+  every later in 0..sets.size {
+    every earlier in 0..later { sets[earlier].count_ones() <= sets[later].count_ones() }
+  }
+}
+
+proof fn single_checks_came_first(evidence: Evidence, sets: [Checks], at: Int, wanted: Tiles) {
+  require 0 <= at < sets.size, is_smallest_first(sets)
+  require every index in 0..evidence.checks.size { sets.has(bit(index)) }
+  require every earlier in sets[..at] { not settles(evidence, earlier, wanted) }
+  claim every index, check in evidence.checks {
+    if sets[at].count_ones() > 1 {
+      not (is_single(check.tiles & evidence.hidden)
+        and is_within(check.tiles & evidence.hidden, wanted))
+    }
+  } by {
+    one_check(evidence.threads(), index)
+    prove bit(index).count_ones() == 1
+    prove not settles(evidence, bit(index), wanted)
+  }
+}
+
+proof fn the_others_are_visible(tiles: Tiles, row: Tiles, hidden: Tiles, lit: Tiles) {
+  require is_single(tiles & hidden), is_within(tiles, row), lit & hidden == 0
+  claim tiles & ~bit((tiles & hidden).trailing_zeros()) == tiles & ~hidden by bits
+  claim is_within(tiles & ~hidden, row & ~hidden) and lit & (tiles & ~hidden) == lit & tiles by bits
+}

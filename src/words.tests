@@ -1,0 +1,43 @@
+import random
+import ./evidence { observe }
+import ./model { between, named_numbers, named_tiles }
+import ./repair { Repair }
+import ./tiles { row_of }
+
+// The tiles that are left when the checks with these numbers are added up by hand.
+fn mixed(threads: [Tiles], numbers: [Int]) -> Tiles {
+  var tiles: Tiles = 0
+  for number in numbers { tiles ^= threads[number - 1] }
+  tiles
+}
+
+test "a player who works through a hint's words finds that each is true" (seed: u64) {
+  var rng = random.new(seed)
+  count = 1 + rng.below(26)
+  threads = model.random_threads(edit rng, count)
+  board = model.random_mask(edit rng, count)
+  erased = model.random_mask(edit rng, count) | model.random_mask(edit rng, count)
+  var repair = Repair(observe(row_of(count), board, threads, erased))
+  while repair.hint() is some(given) {
+    hidden = repair.evidence.hidden
+    pointer = hint(repair.evidence, given)
+    tile = named_tiles(pointer)
+    numbers = named_numbers(pointer)
+    sum = mixed(threads, numbers)
+    expect tile.count_ones() == 1 and sum & hidden == tile
+    expect pointer.starts_with("No check has just one unknown") == model.is_stall(threads, hidden)
+
+    again = repair.hint() else panic("a hint can be asked for again")
+    worked = hint(repair.evidence, again)
+    parity = if (board & sum).count_ones() % 2 == 1 { "odd" } else { "even" }
+    is_lit = board & tile != 0
+    expect named_numbers(between(worked, "heck", " holds ")) == numbers
+    expect named_tiles(between(worked, " holds ", ", with")) == sum
+    expect between(worked, "with an ", " number lit") == parity
+    expect named_tiles(between(worked, "Apart from ", " you")) == tile
+    expect between(worked, "you can see ", " lit").to_int() == (board & sum & ~hidden).count_ones()
+    expect named_tiles(between(worked, ", so ", " is ")) == tile
+    expect between(worked, " is ", ".") == if is_lit { "lit" } else { "dark" }
+    expect repair.answer(tile.trailing_zeros(), is_lit) is :right(_)
+  }
+}

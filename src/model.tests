@@ -10,10 +10,12 @@ pub fn subsets(tile_count: Int) -> List<u32> { List.filled_by(1 << tile_count, m
 
 // Every board that looks the same as the real one after an erasure.
 pub fn lookalikes(tile_count: Int, threads: [u32], board: u32, erased: u32) -> List<u32> {
-  subsets(tile_count).filter(other => {
-    other & ~erased == board & ~erased
-      and threads.all(tied => (other & tied).count_ones() % 2 == (board & tied).count_ones() % 2)
-  })
+  subsets(tile_count).filter(other => looks_alike(threads, board, other, erased))
+}
+
+pub fn looks_alike(threads: [u32], board: u32, other: u32, erased: u32) -> Bool {
+  other & ~erased == board & ~erased
+    and threads.all(tied => (other & tied).count_ones() % 2 == (board & tied).count_ones() % 2)
 }
 
 // The tiles that some of these boards disagree about.

@@ -1,19 +1,28 @@
-// Shows the weakness behind a defeat. This is the only place where a tile is called unrecoverable,
-// and it takes the tiles' names from the boards that it draws.
-import ./evidence { Evidence }
+// Shows the weakness behind a defeat. This is the only place where a tile is called unrecoverable.
+import ./evidence { Evidence, fits_differ_blindly }
 import ./picture
 import ./repair { Repair }
-import ./solver { Twins }
-import ./tiles { Tiles, is_single }
+import ./solver { Deduction, Twins, is_explained }
+import ./tiles { Tiles, has, is_single }
+import ./weakness { is_blind }
 import ./words { say, tile_list }
 
 pub fn of_defeat(repair: Repair) -> Text {
+  // Every tile that's lost is declared, and no other.
+  claim every tile in 0..32 {
+    if repair.evidence.disputes(tile) { declare_unrecoverable called }
+  }
+
+  claim before declare_unrecoverable(shown, named, _) {
+    identical(shown, repair.evidence)
+      and every tile in 0..32 { has(named, tile) == repair.evidence.disputes(tile) }
+  }
+
   evidence = repair.evidence
   twins = solver.all_twins(evidence)
   var report = if twins.is_empty() { "" } else { of_twins(evidence, twins) }
   if solver.next_step(evidence, evidence.hidden) is some(step) {
-    missed = tile_list(evidence.hidden & ~disputed(twins))
-    report.add(say("You could still have restored {missed}. {words.working(evidence, step)}"))
+    report.add(declare_missed(evidence, evidence.hidden & ~disputed(twins), step))
   }
 
   if repair.slips != 0 { report.add(say("You slipped on {tile_list(repair.slips)}.")) }
@@ -21,25 +30,52 @@ pub fn of_defeat(repair: Repair) -> Text {
   report
 }
 
-// All of the twins have the same first board.
 pub fn of_twins(evidence: Evidence, twins: [Twins]) -> Text {
   require twins.size > 0
+  proved require every pair in twins {
+    pair.first == twins[0].first
+      and pair.second != pair.first
+      and evidence.fits(pair.first)
+      and evidence.fits(pair.second)
+  }
+
+  claim before why_unnoticed(spot) { spot != 0 and is_blind(evidence.threads(), spot) }
 
   boards = [twins[0].first] + twins.map(pair => pair.second)
-  var report = say(
-    "Unrecoverable: {tile_list(disputed(twins))}. "
-      + "These boards disagree, and each fits every visible tile and every check."
-  )
-  report.add("\n{picture.of_boards(evidence, boards)}\n")
+  prove every index, pair in twins { boards[0] == pair.first and boards[index + 1] == pair.second }
+  var report = declare_unrecoverable(evidence, disputed(twins), boards)
   for index, pair in twins {
-    report.add(say("Boards 1 and {index + 2}: {weakness(pair.disputed())}"))
+    proof fits_differ_blindly(evidence, pair.first, pair.second)
+    report.add(say("Boards 1 and {index + 2}: {why_unnoticed(pair.disputed())}"))
   }
 
   report
 }
 
+fn declare_unrecoverable(evidence: Evidence, named: Tiles, boards: [Tiles]) -> Text {
+  // The boards that it draws all fit, and the tiles that it names are just those that they dispute.
+  proved require every board in boards { evidence.fits(board) }
+  proved require every tile in 0..32 {
+    has(named, tile) == any board in boards { has(board, tile) != has(boards[0], tile) }
+  }
+
+  say(
+    "Unrecoverable: {tile_list(named)}. "
+      + "These boards disagree, and each fits every visible tile and every check."
+  ) + "\n{picture.of_boards(evidence, boards)}\n"
+}
+
+fn declare_missed(evidence: Evidence, missed: Tiles, step: Deduction) -> Text {
+  proved require has(missed, step.tile) and is_explained(evidence, step)
+  proved require every tile in 0..32 {
+    has(missed, tile) == (has(evidence.hidden, tile) and not evidence.disputes(tile))
+  }
+
+  say("You could still have restored {tile_list(missed)}. {words.working(evidence, step)}")
+}
+
 // Why no check notices when all of these tiles are flipped.
-fn weakness(spot: Tiles) -> Text {
+fn why_unnoticed(spot: Tiles) -> Text {
   names = tile_list(spot)
   if is_single(spot) { return "no thread touches {names}." }
   if spot.count_ones() == 2 {
@@ -50,7 +86,19 @@ fn weakness(spot: Tiles) -> Text {
 }
 
 fn disputed(twins: [Twins]) -> Tiles {
+  claim every tile in 0..32 {
+    has(result, tile) == any pair in twins { has(pair.first, tile) != has(pair.second, tile) }
+  }
+
   var tiles: Tiles = 0
-  for pair in twins { tiles |= pair.disputed() }
+  for at, pair in twins {
+    invariant every tile in 0..32 {
+      has(tiles, tile)
+        == any done in twins[..at] { has(done.first, tile) != has(done.second, tile) }
+    }
+
+    tiles |= pair.disputed()
+  }
+
   tiles
 }

@@ -1,4 +1,7 @@
+import random
 import ./evidence { observe }
+import ./model { between, named_tiles }
+import ./tiles { row_of }
 
 test "each lost tile is shown with two boards, and the reason" {
   // No check holds a, b and c are in the same one, and d, e and f form a ring.
@@ -38,4 +41,39 @@ test "lost, missed and mistaken tiles are told apart" {
   report = of_defeat(repair)
   expect report.starts_with("Unrecoverable: c. ")
   expect report.contains("could still have restored b. ") and report.ends_with("slipped on a.\n")
+}
+
+// Reads the boards back from a report's picture.
+fn drawn_boards(report: Str) -> List<Tiles> {
+  report.lines().filter(line => line.trim().starts_with("board ")).map(line => {
+    var board: Tiles = 0
+    for tile, light in line.words().filter(word => word == "●" or word == "○") {
+      if light == "●" { board |= u32(1) << tile }
+    }
+
+    board
+  })
+}
+
+test "the tiles that a report names are those that its drawn boards dispute" (seed: u64) {
+  var rng = random.new(seed)
+  count = 1 + rng.below(26)
+  threads = model.random_threads(edit rng, count)
+  board = model.random_mask(edit rng, count)
+  erased = model.random_mask(edit rng, count) | model.random_mask(edit rng, count)
+  report = of_defeat(Repair(observe(row_of(count), board, threads, erased)))
+  boards = drawn_boards(report)
+  lost = model.disputed(boards)
+
+  expect boards.all(other => model.looks_alike(threads, board, other, erased))
+  expect report.starts_with("Unrecoverable") == (lost != 0)
+  expect report.contains("strong enough") == (lost == 0)
+  expect report.contains("could still have restored") == (lost != erased)
+  if lost != 0 {
+    expect named_tiles(between(report, "Unrecoverable: ", ".")) == lost
+  }
+
+  if lost != erased {
+    expect named_tiles(between(report, "restored ", ".")) == erased & ~lost
+  }
 }

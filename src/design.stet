@@ -1,8 +1,9 @@
 // The first half of a round, in which the player spends thread on checks.
 import cli
-import ./evidence { Evidence, Threads, observe }
+import ./evidence { Evidence, Threads, disputed_tiles_are_lost, have_same_checks, observe }
 import ./opponent
 import ./tiles { TileCount, Tiles, is_within, max_tiles, row_of }
+import ./weakness { is_allowed, is_blind, is_worst, lost_tiles }
 
 pub type CheckCount = Int where 1 <= it <= max_tiles
 
@@ -66,15 +67,66 @@ pub fn Design.cut(edit self, index: Int) {
   @threads.remove(index)
 }
 
+// Whatever the lights, and whichever tiles the round lets the opponent erase, no other board has
+// the same visible tiles and the same checks.
+pub spec fn Design.survives(self) -> Bool {
+  every erased: Tiles, a: Tiles, b: Tiles {
+    if is_allowed(@round.row(), @round.erasures, erased)
+        and is_within(a | b, @round.row())
+        and is_within(a ^ b, erased)
+        and have_same_checks(@threads, a, b) {
+      a == b
+    }
+  }
+}
+
+// The evidence is of these threads, after the worst erasure that the round allows.
+pub spec fn Design.faces(self, evidence: Evidence) -> Bool {
+  evidence.row == @round.row()
+    and evidence.threads() == @threads
+    and is_worst(@round.row(), @threads, @round.erasures, evidence.hidden)
+}
+
 // Lights the tiles, and lets the opponent erase some.
 pub fn Design.attack(self, board: Tiles) -> Evidence {
   proved require is_within(board, @round.row())
   claim 1 <= result.hidden.count_ones() <= @round.erasures
   claim is_within(result.hidden, @round.row())
-  claim result.fits(board)
+  claim result.fits(board) and @faces(result)
 
   erased = opponent.choose_erasure(@round.row(), @threads, @round.erasures)
   observe(@round.row(), board, @threads, erased)
+}
+
+// The player can work out the whole board just when their checks survive every allowed erasure.
+pub proof fn one_attack_tests_them_all(design: Design, evidence: Evidence) {
+  require design.faces(evidence)
+  claim evidence.is_decisive() == design.survives()
+
+  prove every a: Tiles, b: Tiles {
+    if design.survives() and evidence.fits(a) and evidence.fits(b) { a == b }
+  } by {
+    prove is_within(a | b, design.round.row()) and is_within(a ^ b, evidence.hidden)
+    prove have_same_checks(design.threads, a, b)
+  }
+
+  if evidence.is_decisive() {
+    lost = lost_tiles(design.threads, evidence.hidden)
+    if lost != 0 { disputed_tiles_are_lost(evidence, lost.trailing_zeros()) }
+    prove lost == 0
+    prove every erased: Tiles, a: Tiles, b: Tiles {
+      if is_allowed(design.round.row(), design.round.erasures, erased)
+          and is_within(a ^ b, erased)
+          and have_same_checks(design.threads, a, b) {
+        a == b
+      }
+    } by {
+      tiles.parities_add(a, b)
+      prove is_blind(design.threads, a ^ b)
+      prove lost_tiles(design.threads, erased) == 0
+      weakness.losses_need_nothing_else(design.threads, erased)
+    }
+  }
 }
 
 fn knots(threads: [Tiles]) -> Int { threads.sum(thread => thread.count_ones()) }

@@ -96,6 +96,13 @@ pub spec fn Evidence.disputes(self, tile: Int) -> Bool {
     and any a: Tiles, b: Tiles { @fits(a) and @fits(b) and has(a, tile) != has(b, tile) }
 }
 
+// Only one board fits, so every tile can be worked out.
+pub spec fn Evidence.is_decisive(self) -> Bool {
+  every a: Tiles, b: Tiles {
+    if @fits(a) and @fits(b) { a == b }
+  }
+}
+
 // The boards that fit differ from any one of them by a blind spot.
 pub proof fn fits_differ_blindly(evidence: Evidence, a: Tiles, b: Tiles) {
   require evidence.fits(a)

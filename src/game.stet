@@ -1,7 +1,7 @@
 // The whole game as a value, which answers each line that the player types with text to print.
 import random
 import ./command { General, Repairing, Tying }
-import ./design { Design }
+import ./design { Design, one_attack_tests_them_all }
 import ./evidence { Checks }
 import ./levels { Level }
 import ./picture
@@ -18,6 +18,14 @@ pub type Game {
   lights: random.Rng,
   pub readonly is_over: Bool = false,
 }
+  claim @level < @levels.size and @design.round == @levels[@level].round
+
+  // Threads can't be retied during a repair.
+  claim if @repair is some(repair) { @design.faces(repair.start) }
+
+spec fn has_moved_on(before: Game, after: Game) -> Bool {
+  after.level != before.level or after.is_over != before.is_over
+}
 
 pub fn Game.new(levels: [Level], level: Size, seed: u64) -> Game {
   Game { levels: copy levels, level, design: Design(levels[level].round), lights: random.new(seed) }
@@ -30,6 +38,12 @@ pub fn Game.prompt(self) -> Str {
 }
 
 pub fn Game.respond(edit self, line: Str) -> Text {
+  // Except by skip or quit, the player only gets past a round with checks that survive every
+  // erasure that it allows.
+  claim if has_moved_on(old self, self) {
+    (old @design).survives() or command.parse(line) returns :general(:skip | :quit)
+  }
+
   parsed = command.parse(line) catch mistake { return say(mistake.message) }
   match parsed {
     :general(action) => @run_general(action)
@@ -60,6 +74,9 @@ fn Game.run_general(edit self, action: General) -> Text {
 }
 
 fn Game.run_tying(edit self, action: Tying) -> Text {
+  proved require @repair is none
+  claim not has_moved_on(old self, self)
+
   match action {
     :tie(thread) => @design.tie([thread]) catch reason { return words.refusal(@design, reason) }
     :slide(pattern) => @design.slide(pattern) catch reason { return words.refusal(@design, reason) }
@@ -84,6 +101,9 @@ fn Game.start_repair(edit self) -> Text {
 }
 
 fn Game.run_repairing(edit self, take repair: Repair, action: Repairing) -> Text {
+  proved require @design.faces(repair.start)
+  claim if has_moved_on(old self, self) { (old @design).survives() }
+
   reply = match action {
     :mark(tiles, is_lit) => mark(edit repair, tiles, is_lit)
     :mix(checks) => @missing_check(checks) else "\n{picture.of_mix(repair.evidence, checks)}\n"
@@ -127,16 +147,27 @@ fn hint(edit repair: Repair) -> Text {
 
 // After a defeat the player keeps their threads, and the next try has new lights.
 fn Game.finish(edit self, repair: Repair) -> Text {
+  proved require @design.faces(repair.start)
+  claim (Game.win called) == repair.is_won()
+  claim if not old @is_over { has_moved_on(old self, self) == repair.is_won() }
+  claim if has_moved_on(old self, self) { (old @design).survives() }
+  claim @repair is none and (repair.is_won() or @design == old @design)
+
+  proof one_attack_tests_them_all(@design, repair.start)
   @repair = none
-  if repair.is_won() {
-    return say("Patched! {@levels[@level].lesson}") + @next_level()
-  }
+  if repair.is_won() { return @win() }
 
   say("The opponent wins this one.")
     + postmortem.of_defeat(repair)
     + "\n"
     + say("Your threads are as you left them. Change them if you like, and type go.")
     + @scene()
+}
+
+fn Game.win(edit self) -> Text {
+  proved require @design.survives()
+
+  say("Patched! {@levels[@level].lesson}") + @next_level()
 }
 
 fn Game.missing_check(self, checks: Checks) -> Text? {

@@ -1,6 +1,7 @@
 import random
 import ./design { Round }
 import ./levels { custom_level, levels }
+import ./model
 
 // Types these lines, and returns the reply to the last one.
 fn Game.enter(edit self, lines: [Str]) -> Text {
@@ -161,4 +162,26 @@ test "any play keeps to the round's terms, and gets a reply" (seed: u64) {
     if game.repair is some(repair) { expect 1 <= repair.erased.count_ones() <= round.erasures }
     if game.is_over { return }
   }
+}
+
+test "a player who peeks at the lights still wins only with checks that survive" (seed: u64) {
+  var rng = random.new(seed)
+  count = 1 + rng.below(8)
+  round = Round { tiles: count, checks: 26, knots: 676, erasures: 1 + rng.below(min(count, 3)) }
+  threads = model.random_threads(edit rng, count)
+  var game = Game([custom_level(round)], 0, seed)
+  game.design.tie(threads)
+
+  var lights = copy game.lights
+  board = u32.wrap(lights.next())
+  _ = game.respond("go")
+  var replies = ""
+  for tile in members((game.repair else panic("go starts a repair")).erased) {
+    replies.add(game.respond("{words.shade(model.holds(board, tile))} {letter(tile)}"))
+  }
+
+  survives = model.unnoticed_flips(count, threads)
+    .all(flip => flip == 0 or flip.count_ones() > round.erasures)
+  expect replies.contains("Patched!") == survives and game.is_over == survives
+  expect not replies.contains("slip")
 }

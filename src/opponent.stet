@@ -6,30 +6,17 @@
 import ./echelon { Echelon }
 import ./evidence { Threads }
 import ./tiles { TileCount, Tiles, bit, has, is_single, is_within, lowest, max_tiles, members }
-import ./weakness { is_allowed, is_blind, is_stall, is_stuck, is_sum_of, lost_tiles, union_of }
+import ./weakness {
+  is_allowed, is_blind, is_stall, is_stuck, is_sum_of, is_worst, lost_tiles, union_of,
+}
 
 part proofs/opponent
 
 pub fn choose_erasure(row: Tiles, threads: Threads, allowance: TileCount) -> Tiles {
   claim result.count_ones() <= allowance
   claim is_within(result, row) and (result == 0) == (row == 0)
+  claim is_worst(row, threads, allowance, result)
   claim terminates
-
-  // No erasure that's allowed takes more tiles for good, and if it takes any it erases no others.
-  claim lost_tiles(threads, result) == 0 or lost_tiles(threads, result) == result
-  claim every other: Tiles {
-    if is_allowed(row, allowance, other) {
-      lost_tiles(threads, other).count_ones() <= lost_tiles(threads, result).count_ones()
-    }
-  }
-
-  // If any erasure that's allowed is a stall, so is this. Unless it takes tiles, none is smaller.
-  claim every other: Tiles {
-    if is_allowed(row, allowance, other) and is_stall(threads, other) {
-      is_stall(threads, result)
-        and (lost_tiles(threads, result) != 0 or result.count_ones() <= other.count_ones())
-    }
-  }
 
   largest_loss(row, threads, allowance)
     else smallest_stall(row, threads, allowance)

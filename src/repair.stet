@@ -3,7 +3,7 @@
 // restore an unrecoverable tile.
 import ./evidence { Evidence }
 import ./solver { Deduction, Twins, follows, is_explained }
-import ./tiles { Tile, Tiles, has, is_single }
+import ./tiles { Tile, Tiles, bit, has, is_single, is_within }
 import ./weakness { is_stuck }
 
 pub type Repair {
@@ -11,7 +11,19 @@ pub type Repair {
   pub readonly erased: Tiles,
   pub readonly slips: Tiles = 0,  // the tiles that the player got wrong
   pub readonly hinted: Tiles = 0,
+  pub readonly start: ProofOnly<Evidence>,  // what the player saw just after the erasure
 }
+  claim @erased == @start.hidden and is_within(@evidence.hidden | @slips, @erased)
+  claim @evidence.row == @start.row and @evidence.checks == @start.checks
+
+  // Play reveals nothing: the boards that fit are always those that fitted at the start.
+  claim every board: Tiles { @evidence.fits(board) == @start.fits(board) }
+  claim every method { identical(@start, old @start) }
+
+  // Only an answer can restore a tile, and nothing forgives a slip.
+  claim every method except [answer] {
+    identical(@evidence, old @evidence) and @slips == old @slips
+  }
 
 pub type Answer = right(Deduction) | wrong(Deduction) | guess(Twins)
 
@@ -25,7 +37,13 @@ pub spec fn is_true_hint(evidence: Evidence, step: Deduction) -> Bool {
     and (is_single(step.checks) or is_stuck(evidence.threads(), evidence.hidden))
 }
 
-pub fn Repair.new(evidence: Evidence) -> Repair { Repair { evidence, erased: evidence.hidden } }
+pub fn Repair.new(evidence: Evidence) -> Repair {
+  claim identical(result.start, evidence)
+    and identical(result.evidence, evidence)
+    and result.slips == 0
+
+  Repair { evidence, erased: evidence.hidden, start: proof_only(evidence) }
+}
 
 // A wrong answer counts as a slip, and the tile is put right so that it misleads no later step.
 pub fn Repair.answer(edit self, tile: Tile, is_lit: Bool) -> Answer {
@@ -50,6 +68,9 @@ pub fn Repair.answer(edit self, tile: Tile, is_lit: Bool) -> Answer {
     step.tile == tile and is_explained(@evidence, step)
   }
 
+  claim (result is :guess(_)) == (old @evidence).disputes(tile)
+  claim if result is not :guess(_) { @evidence.hidden == old @evidence.hidden & ~bit(tile) }
+  claim @slips == if result is :wrong(_) { old @slips | bit(tile) } else { old @slips }
   claim if result is :guess(twins) {
     identical(self, old self)
       and @evidence.fits(twins.first)
@@ -60,12 +81,12 @@ pub fn Repair.answer(edit self, tile: Tile, is_lit: Bool) -> Answer {
   match solver.judge(@evidence, tile) {
     :unrecoverable(twins) => :guess(twins)
     :settled(step) => {
-      spec others = step.sum.tiles & ~tiles.bit(tile)
+      spec others = step.sum.tiles & ~bit(tile)
       spec lit_before = @evidence.lit
       @evidence.restore(tile, step.is_lit)
       prove @evidence.lit & others == lit_before & others by bits
       if step.is_lit == is_lit { return :right(step) }
-      @slips |= tiles.bit(tile)
+      @slips |= bit(tile)
       :wrong(step)
     }
   }
@@ -82,8 +103,17 @@ pub fn Repair.hint(edit self) -> Hint? {
 
   step = try solver.next_step(@evidence, @evidence.hidden)
   is_worked = has(@hinted, step.tile)
-  @hinted |= tiles.bit(step.tile)
+  @hinted |= bit(step.tile)
   Hint { step, is_worked }
 }
 
-pub fn Repair.is_won(self) -> Bool { @evidence.hidden == 0 and @slips == 0 }
+pub fn Repair.is_won(self) -> Bool {
+  claim result == every tile in 0..32 {
+    if has(@erased, tile) { not has(@evidence.hidden, tile) and not has(@slips, tile) }
+  }
+
+  // Guessing never wins: only one board fitted what the player saw at the start.
+  claim if result { @start.is_decisive() }
+
+  @evidence.hidden == 0 and @slips == 0
+}

@@ -48,6 +48,20 @@ pub spec fn is_allowed(row: Tiles, allowance: Int, erased: Tiles) -> Bool {
   is_within(erased, row) and erased.count_ones() <= allowance
 }
 
+// No erasure that's allowed takes more tiles for good, and if this takes any it erases no others.
+// If any that's allowed is a stall then so is this, and unless it takes tiles, none is smaller.
+pub spec fn is_worst(row: Tiles, threads: [Tiles], allowance: Int, erased: Tiles) -> Bool {
+  lost = lost_tiles(threads, erased)
+  is_allowed(row, allowance, erased) and (lost == 0 or lost == erased) and every other: Tiles {
+    if is_allowed(row, allowance, other) {
+      lost_tiles(threads, other).count_ones() <= lost.count_ones()
+        and if is_stall(threads, other) {
+          is_stall(threads, erased) and (lost != 0 or erased.count_ones() <= other.count_ones())
+        }
+    }
+  }
+}
+
 // Whether some of the masks add up to this one. Taking none of them gives 0.
 pub spec fn is_sum_of(masks: [Tiles], sum: Tiles) -> Bool {
   last = masks.last() else return sum == 0

@@ -1,6 +1,6 @@
 // Reads the lines that the player types.
 import ./evidence { Checks }
-import ./tiles { Tiles, bit, max_tiles }
+import ./tiles { Tiles, are_lettered, bit, max_tiles }
 
 pub type Command = general(General) | tying(Tying) | repairing(Repairing)
 
@@ -16,6 +16,11 @@ pub table Mistake | message: Str {
 }
 
 pub fn parse(line: Str) -> Command {
+  claim if succeeds
+      and result is :tying(:tie(named) | :slide(named)) | :repairing(:mark(named, _)) {
+    are_lettered(named)
+  }
+
   words = line.lower_ascii().words().map(word => copy word)
   [verb, ..] = words else return :general(:show)
   rest = words[1..].join(" ")

@@ -2,7 +2,7 @@
 import cli
 import ./evidence { Evidence, Threads, disputed_tiles_are_lost, have_same_checks, observe }
 import ./opponent
-import ./tiles { TileCount, Tiles, is_within, max_tiles, row_of }
+import ./tiles { TileCount, Tiles, are_lettered, is_within, max_tiles, row_of }
 import ./weakness { is_allowed, is_blind, is_worst, lost_tiles }
 
 pub type CheckCount = Int where 1 <= it <= max_tiles
@@ -35,6 +35,10 @@ pub fn Design.tie(edit self, threads: [Tiles]) {
   claim @round == old @round
   claim @threads == if succeeds { old @threads + threads } else { old @threads }
 
+  claim if fails Refusal.off_the_row(strays) {
+    strays != 0 and any thread in threads { strays == thread & ~@round.row() }
+  }
+
   // Nothing is refused that the round allows.
   claim succeeds
     == (every thread in threads { is_within(thread, @round.row()) }
@@ -54,8 +58,13 @@ pub fn Design.tie(edit self, threads: [Tiles]) {
 pub fn Design.slide(edit self, pattern: Tiles) {
   claim @round == old @round
   claim if fails { @threads == old @threads }
+  claim if fails Refusal.off_the_row(strays) { strays != 0 and is_within(strays, pattern) }
 
   steps = max(@round.tiles - pattern.bit_width(), 0)
+  prove every step in 1..=steps { is_within(pattern << step, @round.row()) } by {
+    slides_stay_on_the_row(pattern, step, @round.tiles)
+  }
+
   @tie(List.filled_by(steps + 1, step => pattern << step))
 }
 
@@ -127,6 +136,11 @@ pub proof fn one_attack_tests_them_all(design: Design, evidence: Evidence) {
       weakness.losses_need_nothing_else(design.threads, erased)
     }
   }
+}
+
+proof fn slides_stay_on_the_row(pattern: Tiles, step: Int, count: TileCount) {
+  require 0 <= step, pattern.bit_width() + step <= count
+  claim is_within(pattern << step, row_of(count)) by bits
 }
 
 fn knots(threads: [Tiles]) -> Int { threads.sum(thread => thread.count_ones()) }

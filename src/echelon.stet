@@ -42,7 +42,7 @@ spec fn all_miss(sums: [Sum], flip: Tiles) -> Bool {
 }
 
 pub fn Echelon.new(threads: Threads, unknowns: Tiles) -> Echelon {
-  require unknowns & ~longest_row == 0
+  proved require is_within(unknowns, longest_row)
   claim result.threads == threads and result.unknowns == unknowns
 
   var echelon = Echelon { unknowns }

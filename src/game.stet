@@ -7,7 +7,7 @@ import ./levels { Level }
 import ./picture
 import ./postmortem
 import ./repair { Repair }
-import ./tiles { Tile, Tiles, letter, members }
+import ./tiles { Tile, Tiles, are_lettered, has, letter, members }
 import ./words { say }
 
 pub type Game {
@@ -44,6 +44,9 @@ pub fn Game.respond(edit self, line: Str) -> Text {
     (old @design).survives() or command.parse(line) returns :general(:skip | :quit)
   }
 
+  // No line can crash the game. The opponent's searches recurse, but only once for each tile.
+  claim never panics except ["deep recursion"]
+
   parsed = command.parse(line) catch mistake { return say(mistake.message) }
   match parsed {
     :general(action) => @run_general(action)
@@ -75,6 +78,7 @@ fn Game.run_general(edit self, action: General) -> Text {
 
 fn Game.run_tying(edit self, action: Tying) -> Text {
   proved require @repair is none
+  proved require if action is :tie(named) | :slide(named) { are_lettered(named) }
   claim not has_moved_on(old self, self)
 
   match action {
@@ -82,7 +86,12 @@ fn Game.run_tying(edit self, action: Tying) -> Text {
     :slide(pattern) => @design.slide(pattern) catch reason { return words.refusal(@design, reason) }
     :cut(checks) => {
       if @missing_check(checks) is some(complaint) { return complaint }
-      for index in reverse members(checks) { @design.cut(index) }
+      indexes = members(checks)
+      for at, index in reverse indexes {
+        invariant at == 0 or indexes[at - 1] < @design.threads.size
+
+        @design.cut(index)
+      }
     }
     :clear => @design = Design(@design.round)
     :tip => return say(@levels[@level].tip)
@@ -101,6 +110,7 @@ fn Game.start_repair(edit self) -> Text {
 }
 
 fn Game.run_repairing(edit self, take repair: Repair, action: Repairing) -> Text {
+  proved require if action is :mark(named, _) { are_lettered(named) }
   proved require @design.faces(repair.start)
   claim if has_moved_on(old self, self) { (old @design).survives() }
 
@@ -117,6 +127,8 @@ fn Game.run_repairing(edit self, take repair: Repair, action: Repairing) -> Text
 }
 
 fn mark(edit repair: Repair, tiles: Tiles, is_lit: Bool) -> Text {
+  proved require are_lettered(tiles)
+
   strays = tiles & ~repair.evidence.row
   if strays != 0 { return say(words.off_the_row(strays)) }
 
@@ -126,12 +138,26 @@ fn mark(edit repair: Repair, tiles: Tiles, is_lit: Bool) -> Text {
   }
 
   var reply = ""
-  for tile in members(tiles) { reply.add(mark_one(edit repair, tile, is_lit)) }
+  named = members(tiles)
+  for at, tile in named {
+    invariant every later in named[at..] { has(repair.evidence.hidden, later) }
+
+    reply.add(mark_one(edit repair, tile, is_lit))
+  }
+
   if repair.evidence.hidden != before { reply.add("\n{picture.of_evidence(repair.evidence)}\n") }
   reply
 }
 
 fn mark_one(edit repair: Repair, tile: Tile, is_lit: Bool) -> Text {
+  proved require has(repair.evidence.hidden, tile)
+  claim identical(repair.start, old repair.start)
+  claim every other in 0..32 {
+    if other != tile {
+      has(repair.evidence.hidden, other) == has(old repair.evidence.hidden, other)
+    }
+  }
+
   match repair.answer(tile, is_lit) {
     :right(_) => say("Yes, {letter(tile)} is {words.shade(is_lit)}.")
     :wrong(step) => say("That's a slip. {words.working(repair.evidence, step)}")

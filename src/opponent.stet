@@ -5,7 +5,9 @@
 // too, so a search visits few of the 2^26 masks.
 import ./echelon { Echelon }
 import ./evidence { Threads }
-import ./tiles { TileCount, Tiles, bit, has, is_single, is_within, lowest, max_tiles, members }
+import ./tiles {
+  TileCount, Tiles, are_lettered, bit, has, is_single, is_within, lowest, max_tiles, members,
+}
 import ./weakness {
   is_allowed, is_blind, is_stall, is_stuck, is_sum_of, is_worst, lost_tiles, union_of,
 }
@@ -13,6 +15,7 @@ import ./weakness {
 part proofs/opponent
 
 pub fn choose_erasure(row: Tiles, threads: Threads, allowance: TileCount) -> Tiles {
+  proved require are_lettered(row)
   claim result.count_ones() <= allowance
   claim is_within(result, row) and (result == 0) == (row == 0)
   claim is_worst(row, threads, allowance, result)
@@ -25,6 +28,7 @@ pub fn choose_erasure(row: Tiles, threads: Threads, allowance: TileCount) -> Til
 
 // The most tiles that can be erased so that none of them can be recovered.
 fn largest_loss(row: Tiles, threads: Threads, allowance: TileCount) -> Tiles? {
+  proved require are_lettered(row)
   claim if result is some(erased) {
     erased != 0 and is_allowed(row, allowance, erased) and lost_tiles(threads, erased) == erased
   }
@@ -100,6 +104,7 @@ type BlindSpots { masks: [Tiles; max_tiles] = [0; max_tiles], count: Size = 0, r
 spec fn BlindSpots.all(self) -> [Tiles] { @masks[..@count] }
 
 fn BlindSpots.of(masks: [Tiles]) -> BlindSpots {
+  proved require masks.size <= max_tiles
   claim result.all() == masks
 
   var spots = BlindSpots {}
@@ -113,6 +118,7 @@ fn BlindSpots.of(masks: [Tiles]) -> BlindSpots {
 }
 
 inline fn BlindSpots.push(edit self, mask: Tiles) {
+  proved require @count < max_tiles
   claim @all() == (old self).all() + [mask]
 
   @masks[@count] = mask
@@ -129,6 +135,7 @@ fn BlindSpots.sparing(self, tile: Tiles) -> BlindSpots {
 
   var rest = BlindSpots {}, pivot: Tiles = 0
   for at, mask in @masks[..@count] {
+    invariant rest.count <= at
     invariant is_split(@all()[..at], rest.all(), pivot, tile)
 
     proof splits_one_more(@all()[..at], rest.all(), pivot, tile, mask)

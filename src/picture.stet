@@ -1,7 +1,7 @@
 // Draws the row of tiles, with a thread under it for each check.
 import ./design { Design }
-import ./evidence { Check, Checks, Evidence }
-import ./tiles { Tiles, has, letter, members }
+import ./evidence { Check, Checks, Evidence, are_among }
+import ./tiles { Tiles, are_lettered, has, letter, members }
 
 const label_width = 8
 
@@ -28,6 +28,8 @@ pub fn of_evidence(evidence: Evidence) -> Text {
 
 // The chosen checks, and under them their sum.
 pub fn of_mix(evidence: Evidence, chosen: Checks) -> Text {
+  proved require are_among(chosen, evidence.checks.size)
+
   var picture = letters(evidence.row)
   for index in members(chosen) {
     picture.add(check_line(evidence, "{index + 1}", evidence.checks[index]))
@@ -38,6 +40,8 @@ pub fn of_mix(evidence: Evidence, chosen: Checks) -> Text {
 
 // What's visible, and under it some ways to fill it in. Each is compared with the first.
 pub fn of_boards(evidence: Evidence, boards: [Tiles]) -> Text {
+  proved require every board in boards { are_lettered(board) }
+
   var picture = letters(evidence.row) + visible_row(evidence)
   for index, board in boards {
     flipped = members(board ^ boards[0]).map(tile => letter(tile)).join("")
@@ -68,7 +72,11 @@ fn light(board: Tiles, tile: Int) -> Text {
   if has(board, tile) { "●" } else { "○" }
 }
 
-fn letters(row: Tiles) -> Text { line("", spaced(row, tile => letter(tile)), "") }
+fn letters(row: Tiles) -> Text {
+  proved require are_lettered(row)
+
+  line("", spaced(row, tile => letter(tile)), "")
+}
 
 fn line(label: Str, cells: Str, note: Str) -> Text {
   "{"{label.pad_start(label_width)}  {cells}  {note}".trim_end()}\n"

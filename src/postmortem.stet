@@ -3,7 +3,7 @@ import ./evidence { Evidence, fits_differ_blindly }
 import ./picture
 import ./repair { Repair }
 import ./solver { Deduction, Twins, is_explained }
-import ./tiles { Tiles, has, is_single }
+import ./tiles { Tiles, are_lettered, has, is_single }
 import ./weakness { is_blind }
 import ./words { say, tile_list }
 
@@ -59,6 +59,7 @@ fn declare_unrecoverable(evidence: Evidence, named: Tiles, boards: [Tiles]) -> T
     has(named, tile) == any board in boards { has(board, tile) != has(boards[0], tile) }
   }
 
+  proof tiles.within_tile_by_tile(named, evidence.row)
   say(
     "Unrecoverable: {tile_list(named)}. "
       + "These boards disagree, and each fits every visible tile and every check."
@@ -71,11 +72,14 @@ fn declare_missed(evidence: Evidence, missed: Tiles, step: Deduction) -> Text {
     has(missed, tile) == (has(evidence.hidden, tile) and not evidence.disputes(tile))
   }
 
+  proof tiles.within_tile_by_tile(missed, evidence.hidden)
   say("You could still have restored {tile_list(missed)}. {words.working(evidence, step)}")
 }
 
 // Why no check notices when all of these tiles are flipped.
 fn why_unnoticed(spot: Tiles) -> Text {
+  proved require are_lettered(spot)
+
   names = tile_list(spot)
   if is_single(spot) { return "no thread touches {names}." }
   if spot.count_ones() == 2 {

@@ -22,6 +22,8 @@ pub inline fn has(mask: u32, index: Int) -> Bool {
 
 pub spec fn is_within(part: u32, whole: u32) -> Bool { part & ~whole == 0 }
 
+pub spec fn are_lettered(tiles: Tiles) -> Bool { is_within(tiles, longest_row) }
+
 pub proof fn within_tile_by_tile(part: u32, whole: u32) {
   claim is_within(part, whole) == every index in 0..32 {
     if has(part, index) { has(whole, index) }
@@ -74,6 +76,7 @@ pub fn row_of(count: TileCount) -> Tiles {
 // The positions of the bits that are set, lowest first.
 pub fn members(mask: u32) -> List<Int> {
   claim every index in result { 0 <= index < 32 and has(mask, index) }
+  claim every index in result { index < mask.bit_width() }
   claim every index in 0..32 {
     if has(mask, index) { result.has(index) }
   }
@@ -109,10 +112,16 @@ pub fn letter(tile: Tile) -> Text {
 
 // Reads letters and ranges in any order, such as "abd", "a b d" or "a-d, g".
 pub fn parse(text: Str) -> Tiles? {
+  claim if result is some(tiles) { are_lettered(tiles) and tiles != 0 }
+
   var tiles: Tiles = 0
   for word in text.replace(",", " ").words() {
+    invariant are_lettered(tiles)
+
     var at = 0
     while at < word.size {
+      invariant are_lettered(tiles)
+
       is_range = word.get(at + 1) == '-'
       first = try parse_letter(word[at])
       last = if is_range { try parse_letter(try word.get(at + 2)) } else { first }

@@ -4,7 +4,7 @@ import ./evidence { Checks, Evidence }
 import ./picture
 import ./repair { Hint, is_true_hint }
 import ./solver { Deduction, is_explained }
-import ./tiles { Tiles, bit, is_single, letter, members }
+import ./tiles { Tiles, are_lettered, bit, is_single, letter, members }
 
 const page_width = 78
 
@@ -67,6 +67,8 @@ pub fn supplies(design: Design) -> Text {
 }
 
 pub fn refusal(design: Design, reason: Refusal) -> Text {
+  proved require if reason is :off_the_row(strays) { strays != 0 and are_lettered(strays) }
+
   say(match reason {
     :off_the_row(strays) => off_the_row(strays)
     :too_many_checks => "This round allows only {design.round.checks.with_noun("check", "checks")}."
@@ -75,7 +77,11 @@ pub fn refusal(design: Design, reason: Refusal) -> Text {
   })
 }
 
-pub fn off_the_row(strays: Tiles) -> Text { "There's no tile {letter(strays.trailing_zeros())}." }
+pub fn off_the_row(strays: Tiles) -> Text {
+  proved require strays != 0 and are_lettered(strays)
+
+  "There's no tile {letter(strays.trailing_zeros())}."
+}
 
 pub fn erasure(evidence: Evidence) -> Text {
   say("The opponent erases {tile_list(evidence.hidden)}. (● lit, ○ dark, ? erased)")
@@ -111,7 +117,11 @@ pub fn shade(is_lit: Bool) -> Str {
   if is_lit { "lit" } else { "dark" }
 }
 
-pub fn tile_list(tiles: Tiles) -> Text { in_english(members(tiles).map(tile => letter(tile))) }
+pub fn tile_list(tiles: Tiles) -> Text {
+  proved require are_lettered(tiles)
+
+  in_english(members(tiles).map(tile => letter(tile)))
+}
 
 fn check_list(checks: Checks) -> Text { in_english(members(checks).map(index => "{index + 1}")) }
 

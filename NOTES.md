@@ -7,6 +7,9 @@
   player may combine checks, and the opponent prefers a stall that really loses tiles.
 - **"Least recover" or "small"?** The opponent takes as many tiles for good as the round allows,
   and erases nothing else. If it can take none, it erases the smallest stall.
+- **Should a tip be enough to win?** Those of levels 7 and 8 only narrow the search. Level 7's fits
+  six patterns, of which two win, and level 8's fits 21, of which one wins. Level 7's can be read as
+  a recipe, but abfh, acdh, acgh and aefh all follow it and lose.
 
 ## Rules that must always hold
 1. The opponent never erases more tiles than the round allows.
@@ -17,6 +20,9 @@
    I'm shown it.
 5. I can't spend more thread, or tie more checks, than the round gives me.
 6. Every built-in round can be won, and guessing at an unrecoverable tile never wins one.
+7. I win only with checks that survive every erasure that the round allows.
+8. If a tile can be recovered, I can get a hint, and its working is true.
+9. A tip that describes a pattern fits one that wins.
 
 ## Other rules
 - A row has at most 26 tiles, since each is named by a letter, and at most 26 checks.

@@ -1,4 +1,5 @@
 import ./design { Design }
+import ./model
 import ./solver
 import ./tiles
 
@@ -33,4 +34,54 @@ test "one more erasure would beat each solution" {
   design = solved(each(0..levels.size), 1)
   expect solver.all_twins(design.attack(0)).map(twins => twins.disputed().count_ones())
     == [design.round.erasures]
+}
+
+// The patterns that a tip allows: the tiles that it names, and some more between the last two.
+fn patterns_in(tip: Str) -> List<u32> {
+  var named = model.named_tiles(tip)
+  for word in tip.replace(",", " ").words() {
+    if word.has('-') { named |= tiles.parse(word) else panic("a tip has a typo") }
+  }
+
+  [.., from, to] = tiles.members(named) else panic("a tip names both ends of its gap")
+  more = number_in(model.between(tip, " and ", " in between"))
+  model.subsets(to - from - 1)
+    .filter(knots => knots.count_ones() == more)
+    .map(knots => named | (knots << (from + 1)))
+    .filter(pattern => not (tip.contains("no distance used twice") and repeats_a_distance(pattern)))
+}
+
+fn number_in(phrase: Str) -> Int {
+  numbers: List<Text> = ["one", "two", "three", "four", "five", "six", "seven", "eight", "nine"]
+  1 + (numbers.find_where(number => phrase.contains(number)) else panic("no number in {phrase}"))
+}
+
+fn repeats_a_distance(pattern: u32) -> Bool {
+  List
+    .filled_by(25, distance => pattern & (pattern >> (distance + 1)))
+    .any(pairs => pairs.count_ones() > 1)
+}
+
+fn wins_when_slid(level: Level, pattern: u32) -> Bool {
+  var design = Design(level.round)
+  design.slide(pattern) catch _ { return false }
+  solver.all_twins(design.attack(0)).is_empty()
+}
+
+fn winners_among(level: Level, patterns: [u32]) -> List<Text> {
+  patterns
+    .filter(pattern => wins_when_slid(level, pattern))
+    .map(pattern => tiles.members(pattern).map(tile => tiles.letter(tile)).join(""))
+}
+
+test "the tip of level 7 leaves six patterns, of which two win" {
+  patterns = patterns_in(levels[6].tip)
+  expect patterns.size == 6 and winners_among(levels[6], patterns) == ["abdh", "aegh"]
+}
+
+test "the tip of level 8 leaves 21 patterns, of which one wins" {
+  patterns = patterns_in(levels[7].tip)
+  knots = number_in(model.between(levels[7].tip, "Slide ", " knots"))
+  expect patterns.all(pattern => pattern.count_ones() == knots)
+  expect patterns.size == 21 and winners_among(levels[7], patterns) == ["abcdehkm"]
 }

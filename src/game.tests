@@ -180,8 +180,7 @@ test "a player who peeks at the lights still wins only with checks that survive"
     replies.add(game.respond("{words.shade(model.holds(board, tile))} {letter(tile)}"))
   }
 
-  survives = model.unnoticed_flips(count, threads)
-    .all(flip => flip == 0 or flip.count_ones() > round.erasures)
+  survives = model.unnoticed_flips(model.small_subsets(count, round.erasures), threads) == [0]
   expect replies.contains("Patched!") == survives and game.is_over == survives
   expect not replies.contains("slip")
 }

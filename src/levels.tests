@@ -29,6 +29,12 @@ test "every level can be won, with no thread or check to spare" {
   expect solver.all_twins(design.attack(0)).is_empty()
 }
 
+test "each solution survives every erasure that's allowed, tried one by one" {
+  design = solved(each(0..levels.size), 0)
+  allowed = model.small_subsets(design.round.tiles, design.round.erasures)
+  expect model.unnoticed_flips(allowed, design.threads) == [0]
+}
+
 // These codes' distances are known from the literature, so this tests the search at its real size.
 test "one more erasure would beat each solution" {
   design = solved(each(0..levels.size), 1)

@@ -8,6 +8,17 @@ pub fn holds(mask: u32, index: Int) -> Bool { (mask >> index) & 1 == 1 }
 // Every subset of a row of this length.
 pub fn subsets(tile_count: Int) -> List<u32> { List.filled_by(1 << tile_count, mask => u32(mask)) }
 
+// Every subset that has no more than this many tiles.
+pub fn small_subsets(tile_count: Int, most: Int) -> List<u32> {
+  var masks: List<u32> = [0]
+  for tile in 0..tile_count {
+    larger = masks.filter(mask => mask.count_ones() < most).map(mask => mask | (u32(1) << tile))
+    masks.append(larger)
+  }
+
+  masks
+}
+
 // Every board that looks the same as the real one after an erasure.
 pub fn lookalikes(tile_count: Int, threads: [u32], board: u32, erased: u32) -> List<u32> {
   subsets(tile_count).filter(other => looks_alike(threads, board, other, erased))
@@ -43,9 +54,9 @@ pub fn is_stall(threads: [u32], erased: u32) -> Bool {
   erased != 0 and threads.all(tied => (tied & erased).count_ones() != 1)
 }
 
-// Every set of tiles that can be flipped without changing a check.
-pub fn unnoticed_flips(tile_count: Int, threads: [u32]) -> List<u32> {
-  subsets(tile_count).filter(flip => threads.all(tied => (tied & flip).count_ones() % 2 == 0))
+// The sets of tiles, among these, that can be flipped without changing a check.
+pub fn unnoticed_flips(flips: [u32], threads: [u32]) -> List<u32> {
+  flips.filter(flip => threads.all(tied => (tied & flip).count_ones() % 2 == 0))
 }
 
 pub fn lost_tiles(unnoticed: [u32], erased: u32) -> u32 {

@@ -7,8 +7,8 @@ fn expect_best_erasure(count: TileCount, threads: Threads, allowance: TileCount)
   erased = choose_erasure(row_of(count), threads, allowance)
   expect erased & ~row_of(count) == 0 and erased.count_ones() <= allowance
 
-  allowed = model.subsets(count).filter(mask => mask.count_ones() <= allowance)
-  unnoticed = model.unnoticed_flips(count, threads)
+  allowed = model.small_subsets(count, allowance)
+  unnoticed = model.unnoticed_flips(allowed, threads)
   most_lost = allowed.map(mask => model.lost_tiles(unnoticed, mask).count_ones()).max()
   stalls = allowed.filter(mask => model.is_stall(threads, mask))
   expect model.is_stall(threads, erased) == not stalls.is_empty()
@@ -38,6 +38,27 @@ test "the smallest stall is found, whether or not it loses a tile" (seed: u64) {
       == stalls.map(mask => mask.count_ones()).filter(size => size <= allowance).min()
     if found is some(mask) { expect stalls.has(mask) }
   }
+}
+
+type Outcome = loss | stall | neither
+
+test "no allowed erasure is worse on the long rows of the last levels and of custom rounds" {
+  count = each(15, 23, 26)
+  var rng = random.new(1), outcomes = Set<Outcome>()
+  for checks in [8, 14, 20, 26] {
+    threads = List.filled_by(checks, _ => model.random_mask(edit rng, count))
+    for allowance in 1..=4 {
+      expect_best_erasure(count, threads, allowance)
+      outcomes.add(outcome(row_of(count), threads, allowance))
+    }
+  }
+
+  expect outcomes == Set.of(Outcome.all)
+}
+
+fn outcome(row: Tiles, threads: Threads, allowance: TileCount) -> Outcome {
+  if largest_loss(row, threads, allowance) is not none { return :loss }
+  if smallest_stall(row, threads, allowance) is not none { :stall } else { :neither }
 }
 
 test "every way to tie three checks on four tiles" {

@@ -46,11 +46,7 @@ pub fn Echelon.new(threads: Threads, unknowns: Tiles) -> Echelon {
   claim result.threads == threads and result.unknowns == unknowns
 
   var echelon = Echelon { unknowns }
-  for index, thread in threads {
-    invariant echelon.threads == threads[..index] and echelon.unknowns == unknowns
-
-    echelon.add(index, thread)
-  }
+  for index, thread in threads { echelon.add(index, thread) }
 
   echelon
 }
@@ -88,8 +84,6 @@ pub fn Echelon.blind_spots(self) -> List<Tiles> {
   var spots = List<Tiles>()
   proof some_tile_is_free(self)
   for tile in 0..max_tiles {
-    invariant spots.size <= tile
-    invariant every spot in spots { spot != 0 and @is_blind_spot(spot) }
     invariant covers(self, spots, tile)
 
     if has(@unknowns & ~@pivots, tile) {
@@ -127,8 +121,6 @@ fn Echelon.blind_spot(self, free: Tile) -> Tiles {
   prove every pivot, sum in @sums { not is_odd(sum.unknowns & spot) } by {
     spot_is_missed(sum.unknowns, @pivots, pivot, free, spot)
   }
-
-  prove all_miss(@sums, spot)
 
   spot
 }
@@ -170,6 +162,8 @@ fn Echelon.without_pivots(self, index: Int, thread: Tiles) -> Sum {
   for pivot, other in @sums {
     invariant is_made_from(sum, threads, @unknowns)
     invariant sum.unknowns & @pivots & (bit(pivot) - 1) == 0
+
+    // Adding a sum that misses a flip doesn't change whether this one notices it.
     invariant every flip: Tiles {
       if is_within(flip, @unknowns) and all_miss(@sums, flip) {
         is_odd(sum.unknowns & flip) == is_odd(thread & flip)

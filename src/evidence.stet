@@ -77,7 +77,6 @@ pub fn observe(row: Tiles, board: Tiles, threads: Threads, erased: Tiles) -> Evi
   }
 
   checks = threads.map(tiles => Check { tiles, is_odd: is_odd(board & tiles) })
-  prove is_fit(board, row, erased, board & ~erased, checks)
   Evidence { row, hidden: erased, lit: board & ~erased, checks }
 }
 
@@ -122,8 +121,6 @@ pub proof fn disputed_tiles_are_lost(evidence: Evidence, tile: Int) {
     if 0 <= tile < 32 and evidence.fits(a) and evidence.fits(b) and has(a, tile) != has(b, tile) {
       is_lost(evidence.threads(), evidence.hidden, tile)
     }
-  } by {
-    fits_differ_blindly(evidence, a, b)
   }
 
   prove every a: Tiles, flip: Tiles {

@@ -86,12 +86,7 @@ fn Game.run_tying(edit self, action: Tying) -> Text {
     :slide(pattern) => @design.slide(pattern) catch reason { return words.refusal(@design, reason) }
     :cut(checks) => {
       if @missing_check(checks) is some(complaint) { return complaint }
-      indexes = members(checks)
-      for at, index in reverse indexes {
-        invariant at == 0 or indexes[at - 1] < @design.threads.size
-
-        @design.cut(index)
-      }
+      for index in reverse members(checks) { @design.cut(index) }
     }
     :clear => @design = Design(@design.round)
     :tip => return say(@levels[@level].tip)

@@ -90,6 +90,12 @@ fn search_losses(spots: BlindSpots, taken: Tiles, allowance: TileCount, edit bes
   proof tiles.parts_are_smaller(spots.reach, taken)
   tile = lowest(spots.reach & ~taken)
   proof one_less_to_decide(spots.reach, 0, taken, tile)
+
+  // Each loss either takes this tile or spares it.
+  prove every loss: Tiles {
+    if is_within(taken, loss) { is_within(taken | tile, loss) or loss & tile == 0 }
+  } by bits
+
   search_losses(spots, taken | tile, allowance, edit best)
   rest = spots.sparing(tile)
   proof losses_that_spare(spots.all(), rest.all(), tile)
@@ -136,10 +142,11 @@ fn BlindSpots.sparing(self, tile: Tiles) -> BlindSpots {
   var rest = BlindSpots {}, pivot: Tiles = 0
   for at, mask in @masks[..@count] {
     invariant rest.count <= at
+
+    // The masks so far have the same sums as `rest` and the pivot do.
     invariant is_split(@all()[..at], rest.all(), pivot, tile)
 
     proof splits_one_more(@all()[..at], rest.all(), pivot, tile, mask)
-    prove @all()[..at + 1] == @all()[..at] + [mask]
     if mask & tile == 0 {
       rest.push(mask)
     } else if pivot == 0 {
@@ -230,7 +237,6 @@ fn fewest_blockers(threads: [Tiles], reach: Tiles, taken: Tiles) -> Tiles? {
   var fewest: Tiles? = none
   for at, thread in threads {
     invariant (fewest is none) == is_stuck(threads[..at], taken)
-    invariant if fewest is some(choices) { choices != 0 and is_within(choices, reach & ~taken) }
 
     if not is_single(thread & taken) { continue }
     choices = thread & reach & ~taken
@@ -251,6 +257,8 @@ fn stalled_part(threads: [Tiles], erased: Tiles) -> Tiles {
   var unknowns = erased
   loop {
     invariant is_within(unknowns, erased)
+
+    // No stall loses a tile to this, which is why the search may forget what's restored here.
     invariant every stall: Tiles {
       if is_stuck(threads, stall) and is_within(stall, erased) { is_within(stall, unknowns) }
     }

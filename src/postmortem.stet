@@ -95,14 +95,7 @@ fn disputed(twins: [Twins]) -> Tiles {
   }
 
   var tiles: Tiles = 0
-  for at, pair in twins {
-    invariant every tile in 0..32 {
-      has(tiles, tile)
-        == any done in twins[..at] { has(done.first, tile) != has(done.second, tile) }
-    }
-
-    tiles |= pair.disputed()
-  }
+  for pair in twins { tiles |= pair.disputed() }
 
   tiles
 }

@@ -100,8 +100,6 @@ pub fn next_step(evidence: Evidence, wanted: Tiles) -> Deduction? {
 
   sets = proposals(evidence)
   for at, checks in sets {
-    invariant every earlier in sets[..at] { not settles(evidence, earlier, wanted) }
-
     if deduce(evidence, checks) is some(deduction) and has(wanted, deduction.tile) {
       prove is_single(checks) or checks.count_ones() > 1
       proof single_checks_came_first(evidence, sets, at, wanted)

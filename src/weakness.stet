@@ -87,7 +87,6 @@ pub proof fn sums_are_blind(threads: [Tiles], row: Tiles, masks: [Tiles], sum: T
   if masks.last() is some(last) {
     sums_are_blind(threads, row, masks[..masks.size - 1], sum)
     sums_are_blind(threads, row, masks[..masks.size - 1], sum ^ last)
-    if is_blind(threads, sum ^ last) { blind_spots_add(threads, sum ^ last, last) }
   }
 }
 
@@ -151,12 +150,6 @@ proof fn lone_unknowns_are_not_lost(threads: [Tiles], erased: Tiles, thread: Til
   require threads.has(thread), is_single(thread & erased)
   claim has(erased, (thread & erased).trailing_zeros())
   claim not is_lost(threads, erased, (thread & erased).trailing_zeros())
-
-  prove every flip: Tiles {
-    if is_within(flip, erased) and has(flip, (thread & erased).trailing_zeros()) {
-      is_odd(thread & flip)
-    }
-  }
 }
 
 pub proof fn union_is_within(masks: [Tiles], whole: Tiles) {

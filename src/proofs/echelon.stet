@@ -24,7 +24,16 @@ proof fn some_tile_is_free(echelon: Echelon) {
     prove all_miss(echelon.sums, flip)
     spec tile = flip.trailing_zeros()
     prove not is_odd(echelon.sums[tile].unknowns & flip)
+    lone_pivots_are_noticed(echelon.sums[tile].unknowns, echelon.pivots, flip)
   }
+}
+
+proof fn lone_pivots_are_noticed(sum: Tiles, pivots: Tiles, flip: Tiles) {
+  require flip != 0
+  claim if is_within(flip, pivots) {
+    has(pivots, flip.trailing_zeros())
+      and if sum & pivots == bit(flip.trailing_zeros()) { is_odd(sum & flip) }
+  } by bits
 }
 
 proof fn covers_one_more(echelon: Echelon, spots: [Tiles], free: Tile, spot: Tiles) {
@@ -41,8 +50,6 @@ proof fn covers_one_more(echelon: Echelon, spots: [Tiles], free: Tile, spot: Til
     spec rest = if has(flip, free) { flip ^ spot } else { flip }
     prove is_within(rest & ~echelon.pivots, bit(free) - 1) by bits
     prove echelon.is_blind_spot(rest)
-    prove is_sum_of(spots, rest)
-    prove (spots + [spot])[..spots.size] == spots
   }
 }
 
@@ -195,6 +202,4 @@ pub proof fn sums_notice_all(echelon: Echelon, flip: Tiles) {
     prove is_made_from(sum, echelon.threads, echelon.unknowns)
     prove sum.unknowns & flip == mixed_tiles(echelon.threads, echelon.sources(pivot)) & flip
   }
-
-  prove all_miss(echelon.sums, flip)
 }

@@ -45,10 +45,6 @@ proof fn reach_is_the_largest_loss(masks: [Tiles], taken: Tiles) {
         and loss.count_ones() <= union_of(masks).count_ones()
         and if is_within(taken, loss) { taken.count_ones() <= loss.count_ones() }
     }
-  } by {
-    tiles.within_tile_by_tile(loss, union_of(masks))
-    tiles.parts_are_smaller(loss, union_of(masks))
-    tiles.parts_are_smaller(taken, loss)
   }
 
   weakness.masks_are_sums(masks)
@@ -131,7 +127,6 @@ proof fn splits_one_more(masks: [Tiles], rest: [Tiles], pivot: Tiles, tile: Tile
     prove (flip ^ mask) ^ pivot == flip ^ (mask ^ pivot)
     prove (flip ^ pivot) ^ (mask ^ pivot) == flip ^ mask
     prove ((flip ^ mask) & tile == 0) == (flip & tile != 0) by bits
-    cases flip & tile == 0
   }
 }
 
@@ -141,7 +136,6 @@ proof fn one_less_to_decide(reach: Tiles, rest: Tiles, taken: Tiles, tile: Tiles
   claim (reach & ~(taken | tile)).count_ones() < (reach & ~taken).count_ones()
 
   tiles.parts_are_smaller(reach & ~(taken | tile), reach & ~taken)
-  tiles.parts_are_smaller(rest & ~taken, reach & ~taken)
 }
 
 proof fn lone_unknowns_are_in_no_stall(thread: Tiles, unknowns: Tiles) {

@@ -53,11 +53,8 @@ proof fn pivots_make_it_fit(evidence: Evidence, echelon: Echelon, board: Tiles, 
     }
   } by {
     spec sum = evidence.combine(echelon.sources(pivot))
-    prove is_odd(real & sum.tiles) == sum.is_odd
     one_pivot(sum.tiles, echelon.pivots, pivot, evidence.lit, board, real)
   }
-
-  prove is_within(real ^ board, evidence.hidden)
 
   sums_notice_all(echelon, real ^ board)
   fits_differ_blindly(evidence, real, board)

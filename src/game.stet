@@ -44,8 +44,9 @@ pub fn Game.respond(edit self, line: Str) -> Text {
     (old @design).survives() or command.parse(line) returns :general(:skip | :quit)
   }
 
-  // No line can crash the game. The opponent's searches recurse, but only once for each tile.
+  // No line can hang or crash the game. The opponent's searches recurse, a level for each tile.
   claim never panics except ["deep recursion"]
+  claim terminates
 
   parsed = command.parse(line) catch mistake { return say(mistake.message) }
   match parsed {

@@ -93,6 +93,24 @@ test "a slip or giving up loses the round, and the threads are kept" {
   expect game.level == 0 and game.prompt() == "weave> " and game.design.threads == [0b1_1111]
 }
 
+test "a slip still counts when the rest of the repair is right" {
+  var game = at_level(2)
+  _ = game.enter(["slide ab", "go"])
+  expect game.respond("lit b").starts_with("That's a slip.")
+  reply = game.respond("lit a")
+  expect reply.starts_with("Yes, a is lit.") and reply.contains("You slipped on b.")
+  expect game.level == 1
+}
+
+test "another try meets the same erasure, with new lights" {
+  var game = at_level(8)
+  _ = game.enter(["slide a-ehkm", "go"])
+  first = copy (game.repair else panic("go starts a repair")).evidence
+  _ = game.enter(["done", "go"])
+  second = (game.repair else panic("go starts a repair")).evidence
+  expect first.hidden == second.hidden and first.lit != second.lit
+}
+
 test "a mistyped repair changes nothing, and threads can't be retied during one" {
   var game = repairing_level_one()
   expect game.respond("dark ab") == "You can already see b.\n"

@@ -76,5 +76,6 @@ test choose_erasure {
   0b1111, [0b0111, 0b1110], 2     => 0b0110  // b and c are in the same checks.
   0b1111, [0b0111], 3             => 0b0111
   0b111, [0b011, 0b110, 0b111], 3 => 0b111  // This is a stall that loses nothing.
+  0b111, [0b011, 0b001, 0b110], 1 => 0b100  // Nothing stalls, and c is in the fewest checks.
   0x3ff_ffff, [], 26              => 0x3ff_ffff
 }

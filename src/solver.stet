@@ -1,11 +1,11 @@
-// Works out what the evidence says about an erased tile. The elimination only proposes answers.
-// Each one passes through `deduce` or `all_twins`, which is where the claims are proved.
+// Works out what the evidence says about an erased tile: either some checks settle it, or two
+// boards that fit disagree about it.
 import ./echelon { Echelon, sums_notice_all }
 import ./evidence {
   Check, Checks, Evidence, are_among, disputed_tiles_are_lost, fits_differ_blindly, mixed_tiles,
   no_checks_hold_nothing, one_check,
 }
-import ./tiles { Tile, Tiles, bit, has, is_odd, is_single, is_within, max_tiles, members }
+import ./tiles { Tile, Tiles, bit, has, is_odd, is_single, is_within, max_tiles }
 import ./weakness
 
 part proofs/solver

@@ -1,7 +1,7 @@
 import random
 import ./evidence { observe }
 import ./model
-import ./tiles { row_of }
+import ./tiles { members, row_of }
 
 test "verdicts agree with trying every board" (seed: u64) {
   var rng = random.new(seed)

@@ -128,6 +128,12 @@ test "a stall is broken by mixing checks" {
   expect game.respond("mix 1 4").contains("mix  ●─────○─?─────●  even\n")
 }
 
+test "a defeat by a stall says that no check had just one unknown" {
+  var game = at_level(6)
+  report = game.enter(["tie afgh", "tie begh", "tie cefh", "tie defg", "go", "done"])
+  expect report.contains("Erasing e, f and g left no check with just one unknown")
+}
+
 test "a guess is answered with two boards, and so is the defeat" {
   var game = at_level(1)
   _ = game.enter(["tie a-d", "go"])

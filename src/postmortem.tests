@@ -77,3 +77,34 @@ test "the tiles that a report names are those that its drawn boards dispute" (se
     expect named_tiles(between(report, "restored ", ".")) == erased & ~lost
   }
 }
+
+// Gives some answers, right or wrong, and then gives up.
+fn play_badly(edit rng: random.Rng, edit repair: Repair) {
+  for tile in tiles.members(repair.erased) {
+    if rng.chance(0.5) { _ = repair.answer(tile, rng.chance(0.5)) }
+  }
+}
+
+test "a report names the weakness that the erasure found, however far the repair got" (seed: u64) {
+  var rng = random.new(seed)
+  count = 1 + rng.below(6)
+  threads = model.random_threads(edit rng, count)
+  unnoticed = model.unnoticed_flips(model.subsets(count), threads)
+  for erased in model.subsets(count) {
+    var repair = Repair(observe(row_of(count), model.random_mask(edit rng, count), threads, erased))
+    play_badly(edit rng, edit repair)
+    if repair.is_won() { continue }
+
+    report = of_defeat(repair)
+    lost = model.lost_tiles(unnoticed, erased)
+    needs_a_mix = lost == 0 and model.is_stall(threads, erased)
+    expect report.replace("\n", " ").contains("no check with just one unknown") == needs_a_mix
+    if needs_a_mix {
+      expect named_tiles(between(report, "Erasing ", " left")) == erased
+    }
+
+    if lost != 0 {
+      expect named_tiles(between(report, "Unrecoverable: ", ".")) == lost
+    }
+  }
+}

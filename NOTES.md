@@ -4,7 +4,8 @@
 - **Is a stall a defeat?** SPEC.md has the opponent look for an erasure that leaves no check with
   just one unknown. But checks that are stalled one by one can still settle a tile when they're
   combined, and such a tile mustn't be called unrecoverable. So a stall isn't a defeat here: the
-  player may combine checks, and the opponent prefers a stall that really loses tiles.
+  player may combine checks, and the opponent prefers a stall that really loses tiles. A player who
+  loses a round that began with a stall, and lost no tile for good, is told of the stall.
 - **"Least recover" or "small"?** The opponent takes as many tiles for good as the round allows,
   and erases nothing else. If it can take none, it erases the smallest stall.
 - **Should a tip be enough to win?** Those of levels 7 and 8 only narrow the search. Level 7's fits

@@ -18,9 +18,11 @@ pub fn of_defeat(repair: Repair) -> Text {
       and every tile in 0..32 { has(named, tile) == repair.evidence.disputes(tile) }
   }
 
+  prove are_lettered(repair.erased) and are_lettered(repair.slips)
   evidence = repair.evidence
   twins = solver.all_twins(evidence)
   var report = if twins.is_empty() { "" } else { of_twins(evidence, twins) }
+  if twins.is_empty() and repair.began_stalled() { report.add(declare_stall(repair.erased)) }
   if solver.next_step(evidence, evidence.hidden) is some(step) {
     report.add(declare_missed(evidence, evidence.hidden & ~disputed(twins), step))
   }
@@ -64,6 +66,15 @@ fn declare_unrecoverable(evidence: Evidence, named: Tiles, boards: [Tiles]) -> T
     "Unrecoverable: {tile_list(named)}. "
       + "These boards disagree, and each fits every visible tile and every check."
   ) + "\n{picture.of_boards(evidence, boards)}\n"
+}
+
+fn declare_stall(erased: Tiles) -> Text {
+  proved require are_lettered(erased)
+
+  say(
+    "Erasing {tile_list(erased)} left no check with just one unknown, "
+      + "so the way in was to mix checks."
+  )
 }
 
 fn declare_missed(evidence: Evidence, missed: Tiles, step: Deduction) -> Text {

@@ -28,6 +28,8 @@ test "each lost tile is shown with two boards, and the reason" {
 test "a stall that mixing would have broken isn't called unrecoverable" {
   repair = Repair(observe(0b111, 0b101, [0b011, 0b110, 0b111], 0b111))
   expect of_defeat(repair) == """
+    Erasing a, b and c left no check with just one unknown, so the way in was to
+    mix checks.
     You could still have restored a, b and c. The mix of checks 1 and 3 holds c,
     with an odd number lit. Apart from c you can see 0 lit, so c is lit.
     Your threads were strong enough.

@@ -4,7 +4,7 @@
 import ./evidence { Evidence }
 import ./solver { Deduction, Twins, follows, is_explained }
 import ./tiles { Tile, Tiles, bit, has, is_single, is_within }
-import ./weakness { is_stuck }
+import ./weakness { is_stall, is_stuck }
 
 pub type Repair {
   pub readonly evidence: Evidence,
@@ -105,6 +105,13 @@ pub fn Repair.hint(edit self) -> Hint? {
   is_worked = has(@hinted, step.tile)
   @hinted |= bit(step.tile)
   Hint { step, is_worked }
+}
+
+// Whether the erasure left no check with just one unknown.
+pub fn Repair.began_stalled(self) -> Bool {
+  claim result == is_stall(@start.threads(), @start.hidden)
+
+  @erased != 0 and not @evidence.checks.any(check => is_single(check.tiles & @erased))
 }
 
 pub fn Repair.is_won(self) -> Bool {

@@ -144,6 +144,19 @@ test "a guess is answered with two boards, and so is the defeat" {
   expect game.respond("done").contains("Boards 1 and 2: no thread touches e.")
 }
 
+test "a win at level 5 that isn't a product code isn't called one" {
+  // With the rows and columns of a square, no check or mix of checks holds just two tiles.
+  var game = at_level(5), reply = ""
+  _ = game.enter(["tie dh", "tie afi", "tie acg", "tie abe", "tie bghi", "go"])
+  while game.repair is not none {
+    answer = game.enter(["hint", "hint"])
+    tile = model.between(answer, ", so ", " is ")
+    reply = game.respond("{model.between(answer, " is ", ".")} {tile}")
+  }
+
+  expect reply.contains("Patched!") and not reply.contains("That's a product code")
+}
+
 fn random_line(edit rng: random.Rng, round: Round) -> Text {
   // Some of the tiles and checks are just out of range.
   first = Char(u8('a' + rng.below(round.tiles + 1)))

@@ -91,3 +91,39 @@ test "the tip of level 8 leaves 21 patterns, of which one wins" {
   expect patterns.all(pattern => pattern.count_ones() == knots)
   expect patterns.size == 21 and winners_among(levels[7], patterns) == ["abcdehkm"]
 }
+
+// Every way to win a round, apart from the order of its tiles, that has these threads on its first
+// `placed` tiles. The next tile is put in each set of checks from `first` on.
+fn winners(round: Round, threads: [u32], placed: Int, first: Int) -> List<List<u32>> {
+  if threads.sum(thread => thread.count_ones()) + round.tiles - placed > round.knots { return [] }
+  if model.unnoticed_flips(model.small_subsets(placed, round.erasures), threads) != [0] {
+    return []
+  }
+
+  if placed == round.tiles { return [copy threads] }
+
+  var found = List<List<u32>>()
+  for checks in first..1 << round.checks {
+    tied = List.filled_by(round.checks, at => threads[at] | (u32((checks >> at) & 1) << placed))
+    found.append(winners(round, tied, placed + 1, checks))
+  }
+
+  found
+}
+
+// Neither reordering the tiles nor mixing the checks changes these, so they tell codes apart.
+fn blind_spot_sizes(round: Round, threads: [u32]) -> List<Int> {
+  model.unnoticed_flips(model.subsets(round.tiles), threads).map(flip => flip.count_ones()).sorted()
+}
+
+// Levels 7 and 8 have too many ways to tie them.
+test "a lesson names the player's code only if every winner has the same blind spot sizes" {
+  index = each(0..6)
+  round = levels[index].round
+  codes = Set.of(
+    winners(round, List.filled(round.checks, u32(0)), 0, 0)
+      .map(threads => blind_spot_sizes(round, threads))
+  )
+  expect codes.has(blind_spot_sizes(round, solved(index, 0).threads))
+  if levels[index].lesson.starts_with("That's") { expect codes.size == 1 }
+}

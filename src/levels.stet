@@ -32,7 +32,7 @@ pub const levels: List<Level> = [
     title: "Warp and weft",
     round: Round { tiles: 9, checks: 5, knots: 15, erasures: 3 },
     tip: "Fold the row into a square. Do you need every row and every column?",
-    lesson: "That's a product code. DVDs cross rows and columns in the same way.",
+    lesson: "One way to win is with rows and columns. DVDs use such a product code.",
   },
   Level {
     title: "Knots in knots",

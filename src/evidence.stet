@@ -102,6 +102,16 @@ pub spec fn Evidence.is_decisive(self) -> Bool {
   }
 }
 
+pub proof fn doubts_have_a_tile(evidence: Evidence) {
+  claim evidence.is_decisive() or any tile in 0..32 { evidence.disputes(tile) }
+
+  prove every a: Tiles, b: Tiles {
+    if evidence.fits(a) and evidence.fits(b) and a != b {
+      evidence.disputes((a ^ b).trailing_zeros())
+    }
+  }
+}
+
 // The boards that fit differ from any one of them by a blind spot.
 pub proof fn fits_differ_blindly(evidence: Evidence, a: Tiles, b: Tiles) {
   require evidence.fits(a)

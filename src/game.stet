@@ -175,6 +175,13 @@ fn Game.finish(edit self, repair: Repair) -> Text {
   claim if has_moved_on(old self, self) { (old @design).survives() }
   claim @repair is none and (repair.is_won() or @design == old @design)
 
+  // Every defeat gets a report, and it's of this repair.
+  claim repair.is_won() or postmortem.of_defeat called
+  claim before postmortem.of_defeat(reported) { identical(reported, repair) }
+
+  // Threads with a weakness that loses tiles are never called strong enough.
+  claim if postmortem.declare_strong called { (old @design).survives() }
+
   proof one_attack_tests_them_all(@design, repair.start)
   @repair = none
   if repair.is_won() { return @win() }

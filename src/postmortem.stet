@@ -4,7 +4,7 @@ import ./picture
 import ./repair { Repair }
 import ./solver { Deduction, Twins, is_explained }
 import ./tiles { Tiles, are_lettered, has, is_single }
-import ./weakness { is_blind }
+import ./weakness { is_blind, is_stall }
 import ./words { say, tile_list }
 
 pub fn of_defeat(repair: Repair) -> Text {
@@ -18,6 +18,20 @@ pub fn of_defeat(repair: Repair) -> Text {
       and every tile in 0..32 { has(named, tile) == repair.evidence.disputes(tile) }
   }
 
+  // So is every tile that could still have been restored, and a stall that lost none.
+  claim every tile in 0..32 {
+    if has(repair.evidence.hidden, tile) and not repair.evidence.disputes(tile) {
+      declare_missed(repair.evidence) called
+    }
+  }
+
+  claim (declare_stall called)
+    == (repair.evidence.is_decisive() and is_stall(repair.start.threads(), repair.start.hidden))
+  claim before declare_stall(named) { named == repair.start.hidden }
+
+  // The threads are cleared of blame just when they lost nothing.
+  claim (declare_strong called) == repair.evidence.is_decisive()
+
   prove are_lettered(repair.erased) and are_lettered(repair.slips)
   evidence = repair.evidence
   twins = solver.all_twins(evidence)
@@ -28,7 +42,7 @@ pub fn of_defeat(repair: Repair) -> Text {
   }
 
   if repair.slips != 0 { report.add(say("You slipped on {tile_list(repair.slips)}.")) }
-  if twins.is_empty() { report.add(say("Your threads were strong enough.")) }
+  if twins.is_empty() { report.add(declare_strong()) }
   report
 }
 
@@ -86,6 +100,8 @@ fn declare_missed(evidence: Evidence, missed: Tiles, step: Deduction) -> Text {
   proof tiles.within_tile_by_tile(missed, evidence.hidden)
   say("You could still have restored {tile_list(missed)}. {words.working(evidence, step)}")
 }
+
+fn declare_strong() -> Text { say("Your threads were strong enough.") }
 
 // Why no check notices when all of these tiles are flipped.
 fn why_unnoticed(spot: Tiles) -> Text {

@@ -2,8 +2,8 @@
 // boards that fit disagree about it.
 import ./echelon { Echelon, sums_notice_all }
 import ./evidence {
-  Check, Checks, Evidence, are_among, disputed_tiles_are_lost, fits_differ_blindly, mixed_tiles,
-  no_checks_hold_nothing, one_check,
+  Check, Checks, Evidence, are_among, disputed_tiles_are_lost, doubts_have_a_tile,
+  fits_differ_blindly, mixed_tiles, no_checks_hold_nothing, one_check,
 }
 import ./tiles { Tile, Tiles, bit, has, is_odd, is_single, is_within, max_tiles }
 import ./weakness
@@ -143,8 +143,10 @@ pub fn all_twins(evidence: Evidence) -> List<Twins> {
     }
   }
 
+  claim result.is_empty() == evidence.is_decisive()
   claim never panics
 
+  proof doubts_have_a_tile(evidence)
   echelon = eliminate(evidence)
   first = some_board(evidence, echelon)
   var found = List<Twins>()

@@ -95,6 +95,13 @@ pub spec fn Evidence.disputes(self, tile: Int) -> Bool {
     and any a: Tiles, b: Tiles { @fits(a) and @fits(b) and has(a, tile) != has(b, tile) }
 }
 
+// No board that fits gives the tile this light.
+pub spec fn Evidence.rules_out(self, tile: Int, is_lit: Bool) -> Bool {
+  0 <= tile < 32 and every board: Tiles {
+    if @fits(board) { has(board, tile) != is_lit }
+  }
+}
+
 // Only one board fits, so every tile can be worked out.
 pub spec fn Evidence.is_decisive(self) -> Bool {
   every a: Tiles, b: Tiles {

@@ -7,7 +7,7 @@ import ./levels { Level }
 import ./picture
 import ./postmortem
 import ./repair { Repair }
-import ./tiles { Tile, Tiles, are_lettered, has, letter, members }
+import ./tiles { Tile, Tiles, are_lettered, has, is_within, letter, members }
 import ./words { say }
 
 pub type Game {
@@ -27,6 +27,33 @@ spec fn has_moved_on(before: Game, after: Game) -> Bool {
   after.level != before.level or after.is_over != before.is_over
 }
 
+// The tile is restored unless it's unrecoverable, and it's a slip if the light is the wrong one.
+spec fn is_answered(before: Repair, after: Repair, tile: Int, is_lit: Bool) -> Bool {
+  0 <= tile < 32
+    and has(after.evidence.hidden, tile) == before.start.disputes(tile)
+    and has(after.slips, tile) == (has(before.slips, tile) or before.start.rules_out(tile, is_lit))
+}
+
+spec fn is_untouched(before: Repair, after: Repair, tile: Int) -> Bool {
+  0 <= tile < 32
+    and has(after.evidence.hidden, tile) == has(before.evidence.hidden, tile)
+    and has(after.slips, tile) == has(before.slips, tile)
+}
+
+// `lit` and `dark` answer for just the tiles that they name, if those are all erased. Nothing else
+// restores a tile or counts as a slip.
+spec fn is_played(before: Repair, after: Repair, action: Repairing) -> Bool {
+  identical(after.start, before.start) and every tile in 0..32 {
+    if action is :mark(named, is_lit)
+        and is_within(named, before.evidence.hidden)
+        and has(named, tile) {
+      is_answered(before, after, tile, is_lit)
+    } else {
+      is_untouched(before, after, tile)
+    }
+  }
+}
+
 pub fn Game.new(levels: [Level], level: Size, seed: u64) -> Game {
   Game { levels: copy levels, level, design: Design(levels[level].round), lights: random.new(seed) }
 }
@@ -42,6 +69,18 @@ pub fn Game.respond(edit self, line: Str) -> Text {
   // erasure that it allows.
   claim if has_moved_on(old self, self) {
     (old @design).survives() or command.parse(line) returns :general(:skip | :quit)
+  }
+
+  // A repair's commands are played on it, as they were read.
+  claim every action: Repairing {
+    if old @repair is some(repair) and command.parse(line) returns :repairing(action) {
+      Game.run_repairing(_, repair, action) called
+    }
+  }
+
+  // Any other line leaves it alone, except for skip and quit.
+  claim if old @repair is not none {
+    identical(self, old self) or command.parse(line) returns :repairing(_) | :general(:skip | :quit)
   }
 
   // No line can hang or crash the game. The opponent's searches recurse, a level for each tile.
@@ -110,6 +149,26 @@ fn Game.run_repairing(edit self, take repair: Repair, action: Repairing) -> Text
   proved require @design.faces(repair.start)
   claim if has_moved_on(old self, self) { (old @design).survives() }
 
+  // The repair ends at `done` or with its last tile, and otherwise carries over to the next line.
+  claim before Game.finish(_, ended) {
+    is_played(repair, ended, action) and (action is :done or ended.evidence.hidden == 0)
+  }
+
+  claim Game.finish called
+    or @repair is some(next)
+      and is_played(repair, next, action)
+      and action is not :done
+      and next.evidence.hidden != 0
+
+  // Asking for a hint gets one, as long as some tile can be recovered.
+  claim every tile in 0..32 {
+    if action is :hint
+        and has(repair.evidence.hidden, tile)
+        and not repair.evidence.disputes(tile) {
+      words.hint(repair.evidence) called
+    }
+  }
+
   reply = match action {
     :mark(tiles, is_lit) => mark(edit repair, tiles, is_lit)
     :mix(checks) => @missing_check(checks) else "\n{picture.of_mix(repair.evidence, checks)}\n"
@@ -124,6 +183,7 @@ fn Game.run_repairing(edit self, take repair: Repair, action: Repairing) -> Text
 
 fn mark(edit repair: Repair, tiles: Tiles, is_lit: Bool) -> Text {
   proved require are_lettered(tiles)
+  claim is_played(old repair, repair, :mark(tiles, is_lit))
 
   strays = tiles & ~repair.evidence.row
   if strays != 0 { return say(words.off_the_row(strays)) }
@@ -137,6 +197,14 @@ fn mark(edit repair: Repair, tiles: Tiles, is_lit: Bool) -> Text {
   named = members(tiles)
   for at, tile in named {
     invariant every later in named[at..] { has(repair.evidence.hidden, later) }
+    invariant identical(repair.start, old repair.start)
+    invariant every other in 0..32 {
+      if named[..at].has(other) {
+        is_answered(old repair, repair, other, is_lit)
+      } else {
+        is_untouched(old repair, repair, other)
+      }
+    }
 
     reply.add(mark_one(edit repair, tile, is_lit))
   }
@@ -148,10 +216,9 @@ fn mark(edit repair: Repair, tiles: Tiles, is_lit: Bool) -> Text {
 fn mark_one(edit repair: Repair, tile: Tile, is_lit: Bool) -> Text {
   proved require has(repair.evidence.hidden, tile)
   claim identical(repair.start, old repair.start)
+  claim is_answered(old repair, repair, tile, is_lit)
   claim every other in 0..32 {
-    if other != tile {
-      has(repair.evidence.hidden, other) == has(old repair.evidence.hidden, other)
-    }
+    if other != tile { is_untouched(old repair, repair, other) }
   }
 
   match repair.answer(tile, is_lit) {

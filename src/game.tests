@@ -102,6 +102,14 @@ test "a slip still counts when the rest of the repair is right" {
   expect game.level == 1
 }
 
+test "one line can answer for several tiles, and hints go on after a slip" {
+  var game = at_level(6)
+  _ = game.enter(["tie afgh", "tie begh", "tie cefh", "tie defg", "go"])
+  expect game.respond("dark eg").starts_with("Yes, e is dark.\nThat's a slip.")
+  expect game.respond("hint") == "Look at check 1. Its only unknown is f.\n"
+  expect game.respond("dark f").contains("You slipped on g.")
+}
+
 test "another try meets the same erasure, with new lights" {
   var game = at_level(8)
   _ = game.enter(["slide a-ehkm", "go"])

@@ -34,6 +34,26 @@ test "checks are cut by the numbers that they had when the line was typed" {
   expect game.design.threads.is_empty()
 }
 
+test "slide ties a copy at every step that fits, and cut takes just those named" (seed: u64) {
+  var rng = random.new(seed)
+  count = 1 + rng.below(26)
+  var game =
+    Game([custom_level(Round { tiles: count, checks: 26, knots: 676, erasures: 1 })], 0, seed)
+  last = rng.below(count)
+  pattern = model.random_mask(edit rng, last) | (u32(1) << last)
+  _ = game.respond("slide {members(pattern).map(tile => letter(tile)).join("")}")
+  copies = List.filled_by(count - last, step => pattern << step)
+  expect game.design.threads == copies
+
+  var line = "cut", kept = List<Tiles>()
+  for index, thread in copies {
+    if rng.chance(0.5) { line.add(" {index + 1}") } else { kept.push(thread) }
+  }
+
+  _ = game.respond(line)
+  expect game.design.threads == kept
+}
+
 test "a refused command says why, and changes nothing" {
   var game = at_level(2)
   _ = game.respond("tie abc")
@@ -133,7 +153,15 @@ test "a stall is broken by mixing checks" {
   _ = game.enter(["tie afgh", "tie begh", "tie cefh", "tie defg", "go"])
   expect game.respond("hint")
     == "No check has just one unknown, but mixing 1 and 4 leaves only e.\n"
-  expect game.respond("mix 1 4").contains("mix  ●─────○─?─────●  even\n")
+  expect game.respond("mix 1 4") == """
+
+              a b c d e f g h
+           1  ●─────────?─?─●  odd
+           4        ○─?─?─?    odd
+         mix  ●─────○─?─────●  even
+
+
+    """
 }
 
 test "a defeat by a stall says that no check had just one unknown" {

@@ -18,11 +18,15 @@ SOLUTIONS = [
     ["slide a-ehkm"],
 ]
 
-# The slowest threads that a few minutes of hill climbing found, for an allowance of 9.
-SLOWEST = [
+# Slow threads that a few minutes of hill climbing found, for an allowance of 9.
+CLIMBED = [
     14117265, 52774146, 57062173, 16675323, 41708854, 44752421, 1268277,
     55445647, 40553911, 51497269, 46684837, 21277847, 15403304, 64995687,
 ]
+
+# These are about six times slower. They're the extended Golay code, with y and z tied to a. It has
+# many blind spots, but for some allowances no loss of just that size to end the search early.
+GOLAY = [0b1_0100_1001_1111 << step for step in range(11)] + [(1 << 24) - 1, 1 << 24 | 1, 1 << 25 | 1]
 
 # The search takes milliseconds. This is CPU time for a whole game, so a busy machine doesn't matter.
 MAX_CPU_SECONDS = 1
@@ -123,7 +127,10 @@ def lose_on_the_longest_row(threads, allowance):
 for seed in range(5):
     win_every_level(seed)
 
-lose_on_the_longest_row(SLOWEST, 9)
+lose_on_the_longest_row(CLIMBED, 9)
+for allowance in range(1, 27):
+    lose_on_the_longest_row(GOLAY, allowance)
+
 rng = random.Random(1)
 for count, allowance in itertools.product([0, 1, 7, 13, 20, 26], [1, 5, 9, 13, 25, 26]):
     lose_on_the_longest_row([rng.randrange(1, 1 << 26) for _ in range(count)], allowance)

@@ -8,6 +8,9 @@
   loses a round that began with a stall, and lost no tile for good, is told of the stall.
 - **"Least recover" or "small"?** The opponent takes as many tiles for good as the round allows,
   and erases nothing else. If it can take none, it erases the smallest stall.
+- **Should it find the hardest erasure even when it can't stall you?** It then picks a tile at a
+  time. On about one in five small random designs, another erasure would have left fewer checks to
+  start from. Every tile can be recovered either way. The alternative is a third exact search.
 - **Should a tip be enough to win?** Those of levels 7 and 8 only narrow the search. Level 7's fits
   six patterns, of which two win, and level 8's fits 21, of which one wins. Level 7's can be read as
   a recipe, but abfh, acdh, acgh and aefh all follow it and lose.

@@ -35,6 +35,12 @@ test "each solution survives every erasure that's allowed, tried one by one" {
   expect model.unnoticed_flips(allowed, design.threads) == [0]
 }
 
+test "the opponent leaves each solution at most one check to start from" {
+  design = solved(each(0..levels.size), 0)
+  erased = design.attack(0).hidden
+  expect design.threads.count(thread => (thread & erased).count_ones() == 1) <= 1
+}
+
 // These codes' distances are known from the literature, so this tests the search at its real size.
 test "one more erasure would beat each solution" {
   design = solved(each(0..levels.size), 1)

@@ -293,7 +293,7 @@ inline fn ready_tiles(threads: [Tiles], unknowns: Tiles) -> Tiles {
 }
 
 // When the player can't be stalled, it makes them work. It adds one tile at a time, choosing the
-// one that leaves the fewest checks to start from.
+// one that leaves the fewest tiles, and then checks, to start from. That can miss a harder erasure.
 fn awkward_repair(row: Tiles, threads: Threads, allowance: TileCount) -> Tiles {
   claim is_allowed(row, allowance, result) and (result == 0) == (row == 0)
 

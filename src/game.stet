@@ -197,7 +197,6 @@ fn mark(edit repair: Repair, tiles: Tiles, is_lit: Bool) -> Text {
   named = members(tiles)
   for at, tile in named {
     invariant every later in named[at..] { has(repair.evidence.hidden, later) }
-    invariant identical(repair.start, old repair.start)
     invariant every other in 0..32 {
       if named[..at].has(other) {
         is_answered(old repair, repair, other, is_lit)

@@ -87,7 +87,6 @@ fn search_losses(spots: BlindSpots, taken: Tiles, allowance: TileCount, edit bes
     return
   }
 
-  proof tiles.parts_are_smaller(spots.reach, taken)
   tile = lowest(spots.reach & ~taken)
   proof one_less_to_decide(spots.reach, 0, taken, tile)
 
@@ -235,9 +234,7 @@ fn fewest_blockers(threads: [Tiles], reach: Tiles, taken: Tiles) -> Tiles? {
   claim if result is some(choices) { choices != 0 and is_within(choices, reach & ~taken) }
 
   var fewest: Tiles? = none
-  for at, thread in threads {
-    invariant (fewest is none) == is_stuck(threads[..at], taken)
-
+  for thread in threads {
     if not is_single(thread & taken) { continue }
     choices = thread & reach & ~taken
     if fewest is some(other) and other.count_ones() <= choices.count_ones() { continue }
@@ -256,8 +253,6 @@ fn stalled_part(threads: [Tiles], erased: Tiles) -> Tiles {
 
   var unknowns = erased
   loop {
-    invariant is_within(unknowns, erased)
-
     // No stall loses a tile to this, which is why the search may forget what's restored here.
     invariant every stall: Tiles {
       if is_stuck(threads, stall) and is_within(stall, erased) { is_within(stall, unknowns) }

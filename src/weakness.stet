@@ -125,8 +125,6 @@ pub proof fn losses_need_nothing_else(threads: [Tiles], erased: Tiles) {
     if is_blind(threads, flip) and is_within(flip, erased) {
       is_within(flip, lost_tiles(threads, erased))
     }
-  } by {
-    tiles.within_tile_by_tile(flip, lost_tiles(threads, erased))
   }
 }
 

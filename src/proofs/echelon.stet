@@ -21,6 +21,7 @@ proof fn some_tile_is_free(echelon: Echelon) {
   claim every flip: Tiles {
     if echelon.is_blind_spot(flip) and flip != 0 { not is_within(flip, echelon.pivots) }
   } by {
+    // Every sum misses a blind spot, but a flip of pivots alone would be noticed by one.
     prove all_miss(echelon.sums, flip)
     spec tile = flip.trailing_zeros()
     prove not is_odd(echelon.sums[tile].unknowns & flip)

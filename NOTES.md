@@ -13,7 +13,11 @@
   start from. Every tile can be recovered either way. The alternative is a third exact search.
 - **Should a tip be enough to win?** Those of levels 7 and 8 only narrow the search. Level 7's fits
   six patterns, of which two win, and level 8's fits 21, of which one wins. Level 7's can be read as
-  a recipe, but abfh, acdh, acgh and aefh all follow it and lose.
+  a recipe, but abfh, acdh, acgh and aefh all follow it and lose. The alternative is for the tips to
+  say that only some patterns win, or to name another knot.
+- **Should "and" be a word in a list of tiles?** Every letter names a tile, so `tie a and b` ties a,
+  b, d and n, or on a short row is refused for a tile that isn't there. Yet the game itself writes
+  "a and b". The alternative is to skip that word, so that `tie and` would have to be `tie adn`.
 
 ## Rules that must always hold
 1. The opponent never erases more tiles than the round allows.
@@ -38,4 +42,5 @@
 - Cutting a check renumbers those after it.
 - A custom round needn't be winnable, and may allow more erasures than it has tiles.
 - Nothing is saved. The game exits with 0 at `quit`, at the end of its input or after the last
-  round, with 2 for a bad command line, and with 1 if it can't read or write.
+  round, with 2 for a bad command line, and with 1 if it can't read or write. If `--help` meets a
+  full disk, it exits with 101.

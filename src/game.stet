@@ -75,6 +75,8 @@ pub fn Game.respond(edit self, line: Str) -> Text {
   claim every action: Repairing {
     if old @repair is some(repair) and command.parse(line) returns :repairing(action) {
       Game.run_repairing(_, repair, action) called
+        and (Game.finish called) == (@repair is none)
+        and if @repair is some(next) { is_played(repair, next, action) }
     }
   }
 
@@ -154,11 +156,10 @@ fn Game.run_repairing(edit self, take repair: Repair, action: Repairing) -> Text
     is_played(repair, ended, action) and (action is :done or ended.evidence.hidden == 0)
   }
 
-  claim Game.finish called
-    or @repair is some(next)
-      and is_played(repair, next, action)
-      and action is not :done
-      and next.evidence.hidden != 0
+  claim (Game.finish called) == (@repair is none)
+  claim if @repair is some(next) {
+    is_played(repair, next, action) and action is not :done and next.evidence.hidden != 0
+  }
 
   // Asking for a hint gets one, as long as some tile can be recovered.
   claim every tile in 0..32 {

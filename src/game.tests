@@ -54,6 +54,37 @@ test "slide ties a copy at every step that fits, and cut takes just those named"
   expect game.design.threads == kept
 }
 
+test "the word and spends no knots, though a longer word that holds it does" {
+  var game = at_level(7)
+  expect game.respond("tie a, b and d").ends_with("7 checks and 29 knots left.\n")
+  _ = game.enter(["tie band", "tie adn"])
+  expect game.respond("tie and") == "Name the tiles by letter, as in abd or a-d.\n"
+  _ = game.respond("tie a,and,b")
+  expect game.respond(each("cut 1 and 1", "cut and"))
+    == "Name the checks by number, each once, as in 2 or 1 3.\n"
+  expect game.design.threads == [0b1011, 0b10_0000_0000_1011, 0b10_0000_0000_1001, 0b11]
+  _ = game.respond("cut 1, 2 and 4")
+  expect game.design.threads == [0b10_0000_0000_1001]
+}
+
+test "a round can be won with lists that have the word and" {
+  var game = Game(levels, 1, 2)
+  expect game.enter(["tie a and b", "tie B AND c", "go"])
+    .starts_with("The opponent erases a and b.")
+  expect game.respond("mix 1 and 2") == """
+
+              a b c
+           1  ?─?    even
+           2    ?─●  even
+         mix  ?───●  even
+
+
+    """
+  expect game.respond("dark and") == "Name the tiles by letter, as in abd or a-d.\n"
+  reply = game.respond("lit a and b")
+  expect reply.starts_with("Yes, a is lit.\nYes, b is lit.\n") and reply.contains("Patched!")
+}
+
 test "a refused command says why, and changes nothing" {
   var game = at_level(2)
   _ = game.respond("tie abc")

@@ -1,4 +1,5 @@
 import random
+import ./command
 import ./evidence { observe }
 import ./model { between, named_numbers, named_tiles }
 import ./repair { Repair }
@@ -39,5 +40,26 @@ test "a player who works through a hint's words finds that each is true" (seed: 
     expect named_tiles(between(worked, ", so ", " is ")) == tile
     expect between(worked, " is ", ".") == if is_lit { "lit" } else { "dark" }
     expect repair.answer(tile.trailing_zeros(), is_lit) is :right(_)
+  }
+}
+
+test "a list that's typed as the game writes it names just those tiles or checks" (seed: u64) {
+  var rng = random.new(seed), order = List.filled_by(26, index => index), named: u32 = 0
+  rng.shuffle(edit order)
+
+  // The list grows through every length from 1 to 26.
+  for index in order {
+    named |= bit(index)
+
+    // A picture of two boards runs the letters together.
+    for list in [tile_list(named), members(named).map(tile => letter(tile)).join("")] {
+      expect command.parse("tie {list}") == :tying(:tie(named))
+      expect command.parse("slide {list}") == :tying(:slide(named))
+      expect command.parse("lit {list}") == :repairing(:mark(named, true))
+      expect command.parse("dark {list}") == :repairing(:mark(named, false))
+    }
+
+    expect command.parse("cut {check_list(named)}") == :tying(:cut(named))
+    expect command.parse("mix {check_list(named)}") == :repairing(:mix(named))
   }
 }

@@ -15,9 +15,6 @@
   six patterns, of which two win, and level 8's fits 21, of which one wins. Level 7's can be read as
   a recipe, but abfh, acdh, acgh and aefh all follow it and lose. The alternative is for the tips to
   say that only some patterns win, or to name another knot.
-- **Should "and" be a word in a list of tiles?** Every letter names a tile, so `tie a and b` ties a,
-  b, d and n, or on a short row is refused for a tile that isn't there. Yet the game itself writes
-  "a and b". The alternative is to skip that word, so that `tie and` would have to be `tie adn`.
 
 ## Rules that must always hold
 1. The opponent never erases more tiles than the round allows.
@@ -31,6 +28,7 @@
 7. I win only with checks that survive every erasure that the round allows.
 8. If a tile can be recovered, I can get a hint, and its working is true.
 9. A tip that describes a pattern fits one that wins.
+10. If I type a list of tiles or checks just as the game writes it, it names just those.
 
 ## Other rules
 - A row has at most 26 tiles, since each is named by a letter, and at most 26 checks.

@@ -58,6 +58,7 @@ fn parse_tiles(text: Str) -> Tiles { tiles.parse(text) else fail Mistake.bad_til
 fn parse_checks(text: Str) -> Checks {
   var checks: Checks = 0
   for word in text.replace(",", " ").words() {
+    if tiles.is_and(word) { continue }
     number = word.to_int() else fail Mistake.bad_checks
     if not (1 <= number <= max_tiles) or tiles.has(checks, number - 1) { fail Mistake.bad_checks }
     checks |= bit(number - 1)

@@ -11,11 +11,27 @@ test parse {
   "exit"          => :general(:quit)
 }
 
+test "the whole word and counts as a comma, in capitals or not" {
+  gap = each(" and ", " AND ", ",And,", ", and ", "\tand\t", " and and ")
+  expect parse("tie a{gap}b") == :tying(:tie(0b11))
+  expect parse("slide {gap}a-c{gap}") == :tying(:slide(0b111))
+  expect parse("mix 1{gap}3") == :repairing(:mix(0b101))
+  expect parse("lit {gap}") fails :bad_tiles
+  expect parse("cut {gap}") fails :bad_checks
+}
+
+test "a word that only has the letters of and is read letter by letter" {
+  expect parse(each("tie adn", "tie a n d", "tie an d", "tie andand", "tie a-and"))
+    == :tying(:tie(0b10_0000_0000_1001))
+  expect parse(each("tie band", "tie andb", "tie aandb")) == :tying(:tie(0b10_0000_0000_1011))
+  expect parse(each("mix 1and2", "mix 1 and2", "mix 1 adn 2")) fails :bad_checks
+}
+
 test "a mistake is named" {
   expect parse(each("knot a", "tiea", "é")) fails :unknown
   expect parse(each("tie", "lit 1", "dark c-a")) fails :bad_tiles
   expect parse(
     each("cut", "cut 0", "cut -1", "mix 27", "mix 1 1", "mix a", "cut 99999999999999999999")
   ) fails :bad_checks
-  expect parse("go on") fails :extra_words
+  expect parse(each("go on", "go and")) fails :extra_words
 }

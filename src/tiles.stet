@@ -110,13 +110,18 @@ pub fn letter(tile: Tile) -> Text {
   "{Char(u8('a' + tile))}"
 }
 
-// Reads letters and ranges in any order, such as "abd", "a b d" or "a-d, g".
+// In a list of tiles or checks, this word counts as a comma.
+pub fn is_and(word: Str) -> Bool { word.equals_no_case_ascii("and") }
+
+// Reads letters and ranges in any order, such as "abd", "a b d", "a-d, g" or "a and b".
 pub fn parse(text: Str) -> Tiles? {
   claim if result is some(tiles) { are_lettered(tiles) and tiles != 0 }
 
   var tiles: Tiles = 0
   for word in text.replace(",", " ").words() {
     invariant are_lettered(tiles)
+
+    if is_and(word) { continue }
 
     var at = 0
     while at < word.size {

@@ -1,15 +1,16 @@
 test parse {
-  "abd"   => 0b1011
-  "D b,a" => 0b1011
-  "aa"    => 0b1
-  "b-dg"  => 0b100_1110
-  "a-z"   => 0x3ff_ffff
-  ""      => none
-  "d-b"   => none
-  "a-"    => none
-  "-a"    => none
-  "a1"    => none
-  "é"     => none
+  "abd"     => 0b1011
+  "D b,a"   => 0b1011
+  "a AND b" => 0b11
+  "aa"      => 0b1
+  "b-dg"    => 0b100_1110
+  "a-z"     => 0x3ff_ffff
+  ""        => none
+  "d-b"     => none
+  "a-"      => none
+  "-a"      => none
+  "a1"      => none
+  "é"       => none
 }
 
 test "a set's letters read back as the same set" (mask: u32) {

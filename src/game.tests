@@ -102,6 +102,58 @@ test "skipping moves on, and ends the game at the last level" {
   expect game.respond("skip").contains("last round") and game.is_over
 }
 
+const first_tip_of_7 = """
+  Slide a, h and two knots in between, with no distance used twice. Six patterns
+  fit that, and only two win. Ask again to be told one.
+
+  """
+
+const first_tip_of_8 = """
+  Slide eight knots: a-e, m, and two more in between. Only one of the 21
+  patterns that fit will win. Ask again to be told it.
+
+  """
+
+const later_tip_of_7 = "Type clear, then slide abdh, then go.\n"
+const later_tip_of_8 = "Type clear, then slide abcdehkm, then go.\n"
+
+test "level 7's first tip warns that most patterns lose, and every later one names a winner" {
+  var game = at_level(7)
+  expect game.respond("tip") == first_tip_of_7
+  expect game.respond("tip") == later_tip_of_7
+  expect game.respond("tip") == later_tip_of_7
+  expect game.enter(["clear", "slide a, b, d and h"]).ends_with("0 checks and 0 knots left.\n")
+  expect game.design.threads == List.filled_by(8, step => u32(0b1000_1011) << step)
+}
+
+test "losing and clearing don't bring back the first tip, but a new level does" {
+  var game = at_level(7)
+  expect game.enter(["tip", "slide abfh", "go", "done"]).contains("Unrecoverable: a, e, f and k.")
+  expect game.enter(["clear", "tip"]) == later_tip_of_7
+  expect game.enter(["skip", "tip"]) == first_tip_of_8
+  expect game.respond("tip") == later_tip_of_8
+}
+
+test "a tip that's refused doesn't count as asking" {
+  var game = at_level(8)
+  expect game.respond("tip me") == "That command takes nothing after it.\n"
+  expect game.enter(["tie a-w", "go", "tip"])
+    == "Finish this repair first, or type done to give it up.\n"
+  expect game.enter(["done", "tip"]) == first_tip_of_8
+  expect game.respond("tip") == later_tip_of_8
+  expect game.enter(["clear", "slide abcdehkm"]).ends_with("0 checks and 0 knots left.\n")
+}
+
+test "level 6's tip is repeated, and asking for it doesn't use up level 7's first" {
+  var game = at_level(6)
+  for _ in 0..2 {
+    expect game.respond("tip")
+      == "Put each tile in an odd number of checks, so that no three can cancel out.\n"
+  }
+
+  expect game.enter(["skip", "tip"]) == first_tip_of_7
+}
+
 // With this seed, the first board has only a and c lit among its first five tiles.
 fn repairing_level_one() -> Game {
   var game = at_level(1)

@@ -1,6 +1,6 @@
 import random
 import ./design { Round }
-import ./levels { custom_level, levels }
+import ./levels { custom_level, levels, levels_with_a_pattern }
 import ./model
 
 // Types these lines, and returns the reply to the last one.
@@ -318,6 +318,29 @@ test "any play keeps to the round's terms, and gets a reply" (seed: u64) {
     if game.repair is some(repair) { expect 1 <= repair.erased.count_ones() <= round.erasures }
     if game.is_over { return }
   }
+}
+
+// Types the commands that a later tip lists, and returns the threads that then face the opponent.
+fn Game.follow_later_tip(edit self) -> List<Tiles> {
+  tip = @enter(["tip", "tip"])
+  expect tip.starts_with("Type ")
+  for line in model.between(tip, "Type ", ".").split_text(", then ") { _ = @respond(line) }
+  expect @repair is not none
+  @design.threads
+}
+
+test "where a tip describes a pattern, doing what the next one says survives every erasure" {
+  var game = Game(levels, each(levels_with_a_pattern()), 1)
+  allowed = model.small_subsets(game.design.round.tiles, game.design.round.erasures)
+  expect model.unnoticed_flips(allowed, game.follow_later_tip()) == [0]
+}
+
+test "doing what a later tip says ties the same checks, whatever came before" (seed: u64) {
+  var rng = random.new(seed), game = Game(levels, each(levels_with_a_pattern()), seed)
+  var fresh = copy game
+  for _ in 0..rng.below(20) { _ = game.respond(random_line(edit rng, game.design.round)) }
+  _ = game.respond("done")
+  expect game.follow_later_tip() == fresh.follow_later_tip()
 }
 
 test "a player who peeks at the lights still wins only with checks that survive" (seed: u64) {

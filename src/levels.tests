@@ -1,4 +1,5 @@
 import ./design { Design }
+import ./game { Game }
 import ./model
 import ./solver
 import ./tiles
@@ -64,8 +65,12 @@ fn patterns_in(tip: Str) -> List<u32> {
 }
 
 fn number_in(phrase: Str) -> Int {
+  if model.named_numbers(phrase) is [number] { return number }
+
   numbers: List<Text> = ["one", "two", "three", "four", "five", "six", "seven", "eight", "nine"]
-  1 + (numbers.find_where(number => phrase.contains(number)) else panic("no number in {phrase}"))
+  1
+    + (numbers.find_where(number => phrase.lower_ascii().contains(number))
+      else panic("no number in {phrase}"))
 }
 
 fn repeats_a_distance(pattern: u32) -> Bool {
@@ -96,6 +101,27 @@ test "the tip of level 8 leaves 21 patterns, of which one wins" {
   knots = number_in(model.between(levels[7].tip, "Slide ", " knots"))
   expect patterns.all(pattern => pattern.count_ones() == knots)
   expect patterns.size == 21 and winners_among(levels[7], patterns) == ["abcdehkm"]
+}
+
+// The levels whose first tip describes a pattern to slide.
+pub fn levels_with_a_pattern() -> List<Int> {
+  List
+    .filled_by(levels.size, index => index)
+    .filter(index => levels[index].tip.starts_with("Slide"))
+}
+
+test "a tip that describes a pattern says truly how many fit it, and how many of those win" {
+  index = each(levels_with_a_pattern())
+  var game = Game(levels, index, 1)
+  tip = game.respond("tip").replace("\n", " ")
+  patterns = patterns_in(tip)
+  expect tip.contains(" patterns ") and tip.contains(" win.")
+
+  words = tip.lower_ascii().words().map(word => copy word)
+  fitting = words[(words.find("patterns") else panic("it counts the patterns")) - 1]
+  winning = words[(words.find("only") else panic("it counts the winners")) + 1]
+  expect number_in(fitting) == patterns.size
+  expect number_in(winning) == winners_among(levels[index], patterns).size
 }
 
 // Every way to win a round, apart from the order of its tiles, that has these threads on its first

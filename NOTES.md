@@ -11,10 +11,6 @@
 - **Should it find the hardest erasure even when it can't stall you?** It then picks a tile at a
   time. On about one in five small random designs, another erasure would have left fewer checks to
   start from. Every tile can be recovered either way. The alternative is a third exact search.
-- **Should a tip be enough to win?** Those of levels 7 and 8 only narrow the search. Level 7's fits
-  six patterns, of which two win, and level 8's fits 21, of which one wins. Level 7's can be read as
-  a recipe, but abfh, acdh, acgh and aefh all follow it and lose. The alternative is for the tips to
-  say that only some patterns win, or to name another knot.
 
 ## Rules that must always hold
 1. The opponent never erases more tiles than the round allows.
@@ -29,6 +25,9 @@
 8. If a tile can be recovered, I can get a hint, and its working is true.
 9. A tip that describes a pattern fits one that wins.
 10. If I type a list of tiles or checks just as the game writes it, it names just those.
+11. If I do what the second tip of level 7 or 8 says, my checks survive every erasure that the level
+    allows, whatever I had tied before.
+12. Whatever a tip says of how many patterns fit, or win, is true.
 
 ## Other rules
 - A row has at most 26 tiles, since each is named by a letter, and at most 26 checks.
@@ -37,6 +36,9 @@
 - A wrong answer is put right and explained, and the repair goes on, though the round is lost.
   Hints and refused guesses cost nothing.
 - A command that's refused changes nothing. `slide` ties all of its checks or none.
+- Each level starts with its first tip. Tying, cutting, clearing and losing don't bring it back, and
+  a `tip` that's refused, as during a repair, doesn't count as asking. Tips cost nothing, and change
+  no threads or lights. Those of levels 1 to 6 and of custom rounds are the same every time.
 - Cutting a check renumbers those after it.
 - A custom round needn't be winnable, and may allow more erasures than it has tiles.
 - Nothing is saved. The game exits with 0 at `quit`, at the end of its input or after the last

@@ -14,7 +14,8 @@ pub type Game {
   levels: List<Level>,
   level: Size,
   design: Design,
-  repair: Repair? = none,  // There's none while the player is tying.
+  repair: Repair? = none,     // There's none while the player is tying.
+  has_had_tip: Bool = false,  // on this level
   lights: random.Rng,
   pub readonly is_over: Bool = false,
 }
@@ -131,11 +132,18 @@ fn Game.run_tying(edit self, action: Tying) -> Text {
       for index in reverse members(checks) { @design.cut(index) }
     }
     :clear => @design = Design(@design.round)
-    :tip => return say(@levels[@level].tip)
+    :tip => return say(@next_tip())
     :go => return @start_repair()
   }
 
   @scene()
+}
+
+fn Game.next_tip(edit self) -> Text {
+  level = @levels[@level]
+  tip = if @has_had_tip and level.later_tip is some(later) { later } else { level.tip }
+  @has_had_tip = true
+  tip
 }
 
 fn Game.start_repair(edit self) -> Text {
@@ -279,6 +287,7 @@ fn Game.next_level(edit self) -> Text {
   }
 
   @level += 1
+  @has_had_tip = false
   @design = Design(@levels[@level].round)
   @introduction()
 }

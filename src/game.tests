@@ -154,6 +154,14 @@ test "level 6's tip is repeated, and asking for it doesn't use up level 7's firs
   expect game.enter(["skip", "tip"]) == first_tip_of_7
 }
 
+test "the tips of levels 1 to 6 and of a custom round are the same however often they're asked for" {
+  custom = custom_level(Round { tiles: 15, checks: 8, knots: 32, erasures: 4 })
+  index = each(0..=6)
+  var game = if index == 6 { Game([custom], 0, 1) } else { Game(levels, index, 1) }
+  first = game.respond("tip")
+  for _ in 0..3 { expect game.respond("tip") == first }
+}
+
 // With this seed, the first board has only a and c lit among its first five tiles.
 fn repairing_level_one() -> Game {
   var game = at_level(1)

@@ -1,7 +1,13 @@
 // The built-in rounds, each of which leads to a known repair code.
 import ./design { Round }
 
-pub data Level { title: Text, round: Round, tip: Text, lesson: Text }
+pub data Level {
+  title: Text,
+  round: Round,
+  tip: Text,
+  later_tip: Text? = none,  // for a player who asks again, who otherwise gets the same tip
+  lesson: Text,
+}
 
 pub const levels: List<Level> = [
   Level {
@@ -43,13 +49,17 @@ pub const levels: List<Level> = [
   Level {
     title: "The sliding comb",
     round: Round { tiles: 15, checks: 8, knots: 32, erasures: 4 },
-    tip: "Slide a, h and two knots in between, with no distance used twice.",
+    tip: "Slide a, h and two knots in between, with no distance used twice. "
+      + "Six patterns fit that, and only two win. Ask again to be told one.",
+    later_tip: "Type clear, then slide abdh, then go.",
     lesson: "That's a BCH code. A QR code protects its format bits with a close cousin.",
   },
   Level {
     title: "To Jupiter",
     round: Round { tiles: 23, checks: 11, knots: 88, erasures: 6 },
-    tip: "Slide eight knots: a-e, m, and two more in between.",
+    tip: "Slide eight knots: a-e, m, and two more in between. "
+      + "Only one of the 21 patterns that fit will win. Ask again to be told it.",
+    later_tip: "Type clear, then slide abcdehkm, then go.",
     lesson: "That's the Golay code. With one more tile, it brought Voyager's pictures home.",
   },
 ]

@@ -47,3 +47,11 @@ test "terms that are missing or out of range are refused" with scenarios {
     expect run_command(arguments).exit_code == 2
   })
 }
+
+test "a custom round's help says that --level isn't for it" with scenarios {
+  with_tool(() => {
+    help = run_command(each("custom --help", "help custom")).stdout
+    expect help.lines()
+      .any(line => line.contains("--level") and line.contains("not for a custom round"))
+  })
+}

@@ -55,3 +55,17 @@ test "a custom round's help says that --level isn't for it" with scenarios {
       .any(line => line.contains("--level") and line.contains("not for a custom round"))
   })
 }
+
+test "each option in a help is accepted, unless the help says that it isn't" with scenarios {
+  with_tool(() => {
+    command = each("", "custom --tiles 5 --checks 1 --knots 2 --erasures 1")
+    help = run_command("{command} --help").stdout
+    offers = help.lines().filter(line => line.starts_with("  --"))
+    expect offers.size >= 2
+    for offer in offers {
+      (option, _) = offer.trim().cut(' ')
+      is_ruled_out = command.starts_with("custom") and offer.contains("not for a custom round")
+      expect run_command("{command} {option} 2").exit_code == if is_ruled_out { 2 } else { 0 }
+    }
+  })
+}

@@ -9,7 +9,7 @@ type LevelNumber = Int where 1 <= it <= levels.size
 
 // Tie parity checks across a row of tiles, then restore the tiles that an opponent erases.
 data Options {
-  level: LevelNumber?,  // the level to start at, from 1 to 8
+  level: LevelNumber?,  // the level to start at, from 1 to 8 (not for a custom round)
   seed: u64?,           // light the tiles the same way each time
   command: Command?,
 } where level is none or command is none, "a custom round has no --level"

@@ -1,16 +1,7 @@
 # Notes
 
 ## Open questions
-- **Is a stall a defeat?** SPEC.md has the opponent look for an erasure that leaves no check with
-  just one unknown. But checks that are stalled one by one can still settle a tile when they're
-  combined, and such a tile mustn't be called unrecoverable. So a stall isn't a defeat here: the
-  player may combine checks, and the opponent prefers a stall that really loses tiles. A player who
-  loses a round that began with a stall, and lost no tile for good, is told of the stall.
-- **"Least recover" or "small"?** The opponent takes as many tiles for good as the round allows,
-  and erases nothing else. If it can take none, it erases the smallest stall.
-- **Should it find the hardest erasure even when it can't stall you?** It then picks a tile at a
-  time. On about one in five small random designs, another erasure would have left fewer checks to
-  start from. Every tile can be recovered either way. The alternative is a third exact search.
+None.
 
 ## Rules that must always hold
 1. The opponent never erases more tiles than the round allows.
@@ -33,6 +24,12 @@
 - A row has at most 26 tiles, since each is named by a letter, and at most 26 checks.
 - Only tiles are erased, never checks. The opponent doesn't look at the lights, so the same threads
   always meet the same erasure. Each try has new lights, which aren't shown before the erasure.
+- A stall, which leaves no check with just one unknown, isn't a defeat, since checks may be mixed.
+  A player who loses a round that began with a stall, and lost no tile for good, is told of it.
+- The opponent takes as many tiles for good as the round allows, and erases nothing else. If it can
+  take none, it erases the smallest stall.
+- When it can do neither, its rule of thumb is enough. It picks a tile at a time, so another erasure
+  may have left fewer checks to start from.
 - A wrong answer is put right and explained, and the repair goes on, though the round is lost.
   Hints and refused guesses cost nothing.
 - A command that's refused changes nothing. `slide` ties all of its checks or none.

@@ -56,6 +56,8 @@ spec fn is_played(before: Repair, after: Repair, action: Repairing) -> Bool {
 }
 
 pub fn Game.new(levels: [Level], level: Size, seed: u64) -> Game {
+  claim not result.has_had_tip
+
   Game { levels: copy levels, level, design: Design(levels[level].round), lights: random.new(seed) }
 }
 
@@ -85,6 +87,14 @@ pub fn Game.respond(edit self, line: Str) -> Text {
   claim if old @repair is not none {
     identical(self, old self) or command.parse(line) returns :repairing(_) | :general(:skip | :quit)
   }
+
+  // Each level starts with its first tip, and only a tip that's given counts as asking.
+  spec gets_tip = old @repair is none and command.parse(line) returns :tying(:tip)
+  claim @has_had_tip == (@level == old @level and (old @has_had_tip or gets_tip))
+  claim (Game.next_tip called) == gets_tip
+
+  // A tip costs nothing, and changes no threads or lights.
+  claim if gets_tip { identical(self, Game { ..old self, has_had_tip: true }) }
 
   // No line can hang or crash the game. The opponent's searches recurse, a level for each tile.
   claim never panics except ["deep recursion"]
@@ -140,6 +150,12 @@ fn Game.run_tying(edit self, action: Tying) -> Text {
 }
 
 fn Game.next_tip(edit self) -> Text {
+  // Nobody is handed an answer before the tip that warns of it.
+  claim if not old @has_had_tip { result == @levels[@level].tip }
+  claim if old @has_had_tip {
+    result == (@levels[@level].later_tip else @levels[@level].tip)
+  }
+
   level = @levels[@level]
   tip = if @has_had_tip and level.later_tip is some(later) { later } else { level.tip }
   @has_had_tip = true

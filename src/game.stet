@@ -92,6 +92,7 @@ pub fn Game.respond(edit self, line: Str) -> Text {
   spec gets_tip = old @repair is none and command.parse(line) returns :tying(:tip)
   claim @has_had_tip == (@level == old @level and (old @has_had_tip or gets_tip))
   claim (Game.next_tip called) == gets_tip
+  claim after Game.next_tip(_) returned tip { say(tip) called }
 
   // A tip costs nothing, and changes no threads or lights.
   claim if gets_tip { identical(self, Game { ..old self, has_had_tip: true }) }

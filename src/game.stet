@@ -231,6 +231,8 @@ fn mark(edit repair: Repair, tiles: Tiles, is_lit: Bool) -> Text {
       }
     }
 
+    // No tile is named twice, so answering this one leaves the later ones erased.
+    prove every later in named[at + 1..] { tile < later < 32 }
     reply.add(mark_one(edit repair, tile, is_lit))
   }
 

@@ -12,26 +12,35 @@ None.
    I'm shown it.
 5. I can't spend more thread, or tie more checks, than the round gives me.
 6. Every built-in round can be won, and guessing at an unrecoverable tile never wins one.
-7. I win only with checks that survive every erasure that the round allows.
+7. I win a round only with checks that survive every erasure that it allows.
 8. If a tile can be recovered, I can get a hint, and its working is true.
 9. A tip that describes a pattern fits one that wins.
 10. If I type a list of tiles or checks just as the game writes it, it names just those.
 11. If I do what the second tip of level 7 or 8 says, my checks survive every erasure that the level
     allows, whatever I had tied before.
 12. Whatever a tip says of how many patterns fit, or win, is true.
+13. My friend erases just the tiles named, never more than the round allows, and beating my friend
+    never gets me past a round.
+14. The counts of `odds` are exact. They show every erasure survived just when the opponent can take
+    no tile for good.
+15. Whatever my friend erases, every hint follows from what I can see, and the tiles called
+    unrecoverable are just those that two fitting boards disagree about.
 
 ## Other rules
 - A row has at most 26 tiles, since each is named by a letter, and at most 26 checks.
 - Only tiles are erased, never checks. The opponent doesn't look at the lights, so the same threads
   always meet the same erasure. Each try has new lights, which aren't shown before the erasure.
 - A stall, which leaves no check with just one unknown, isn't a defeat, since checks may be mixed.
-  A player who loses a round that began with a stall, and lost no tile for good, is told of it.
+  A player who loses a repair that began with a stall, and lost no tile for good, is told of it.
 - The opponent takes as many tiles for good as the round allows, and erases nothing else. If it can
   take none, it erases the smallest stall.
 - When it can do neither, its rule of thumb is enough. It picks a tile at a time, so another erasure
   may have left fewer checks to start from.
-- A wrong answer is put right and explained, and the repair goes on, though the round is lost.
+- A wrong answer is put right and explained, and the repair goes on, though it can't be won.
   Hints and refused guesses cost nothing.
+- A repair that has only unrecoverable tiles left goes on until `done`.
+- A refused guess shows one pair of boards, and names the tiles that those two disagree about. The
+  report of a defeat names every tile that's lost.
 - A command that's refused changes nothing. `slide` ties all of its checks or none.
 - Each level starts with its first tip. Tying, cutting, clearing and losing don't bring it back, and
   a `tip` that's refused, as during a repair, doesn't count as asking. Tips cost nothing, and change

@@ -5,7 +5,7 @@ import ./tiles { Tiles, are_lettered, bit, max_tiles }
 pub type Command = general(General) | tying(Tying) | repairing(Repairing)
 
 pub type General = show | help | skip | quit
-pub type Tying = tie(Tiles) | slide(Tiles) | cut(Checks) | clear | tip | go
+pub type Tying = tie(Tiles) | slide(Tiles) | cut(Checks) | clear | tip | go | erase(Tiles)
 pub type Repairing = mark(Tiles, is_lit: Bool) | mix(Checks) | hint | done
 
 pub table Mistake | message: Str {
@@ -17,7 +17,8 @@ pub table Mistake | message: Str {
 
 pub fn parse(line: Str) -> Command {
   claim if succeeds
-      and result is :tying(:tie(named) | :slide(named)) | :repairing(:mark(named, _)) {
+      and result is :tying(:tie(named) | :slide(named) | :erase(named))
+        | :repairing(:mark(named, _)) {
     are_lettered(named)
   }
 
@@ -28,6 +29,7 @@ pub fn parse(line: Str) -> Command {
     "tie" => :tying(:tie(parse_tiles(rest)))
     "slide" => :tying(:slide(parse_tiles(rest)))
     "cut" => :tying(:cut(parse_checks(rest)))
+    "erase" => :tying(:erase(parse_tiles(rest)))
     "lit" => :repairing(:mark(parse_tiles(rest), true))
     "dark" => :repairing(:mark(parse_tiles(rest), false))
     "mix" => :repairing(:mix(parse_checks(rest)))

@@ -19,7 +19,17 @@ pub Round is cli.Cli  // The comments above are the help for a custom round.
 
 pub fn Round.row(self) -> Tiles { row_of(@tiles) }
 
-pub type Refusal = off_the_row(Tiles) | too_many_checks | too_little_thread(needed: Int)
+pub type Refusal =
+  | off_the_row(Tiles)
+  | too_many_checks
+  | too_little_thread(needed: Int)
+  | too_many_tiles
+
+// Refuses an erasure that a friend may not make.
+pub fn Round.check_erasure(self, erased: Tiles) {
+  if erased & ~@row() != 0 { fail Refusal.off_the_row(erased & ~@row()) }
+  if erased.count_ones() > @erasures { fail Refusal.too_many_tiles }
+}
 
 pub type Design { pub readonly round: Round, pub readonly threads: Threads = [] }
   claim @threads.size <= @round.checks
@@ -104,6 +114,14 @@ pub fn Design.attack(self, board: Tiles) -> Evidence {
   claim result.fits(board) and @faces(result)
 
   erased = opponent.choose_erasure(@round.row(), @threads, @round.erasures)
+  observe(@round.row(), board, @threads, erased)
+}
+
+// Lights the tiles, and erases those that a friend named.
+pub fn Design.erase(self, board: Tiles, erased: Tiles) -> Evidence {
+  proved require is_within(board, @round.row())
+    and is_allowed(@round.row(), @round.erasures, erased)
+
   observe(@round.row(), board, @threads, erased)
 }
 

@@ -2,11 +2,11 @@
 import random
 import ./command { General, Repairing, Tying }
 import ./design { Design, one_attack_tests_them_all }
-import ./evidence { Checks }
+import ./evidence { Checks, Evidence }
 import ./levels { Level }
 import ./picture
 import ./postmortem
-import ./repair { Repair }
+import ./repair { Repair, Rival }
 import ./tiles { Tile, Tiles, are_lettered, has, is_within, letter, members }
 import ./words { say }
 
@@ -132,7 +132,7 @@ fn Game.run_general(edit self, action: General) -> Text {
 
 fn Game.run_tying(edit self, action: Tying) -> Text {
   proved require @repair is none
-  proved require if action is :tie(named) | :slide(named) { are_lettered(named) }
+  proved require if action is :tie(named) | :slide(named) | :erase(named) { are_lettered(named) }
   claim not has_moved_on(old self, self)
 
   match action {
@@ -144,7 +144,15 @@ fn Game.run_tying(edit self, action: Tying) -> Text {
     }
     :clear => @design = Design(@design.round)
     :tip => return say(@next_tip())
-    :go => return @start_repair()
+    :go => {
+      board = @draw_lights()
+      return @start_repair(:opponent, @design.attack(board))
+    }
+    :erase(named) => {
+      @design.round.check_erasure(named) catch reason { return words.refusal(@design, reason) }
+      board = @draw_lights()
+      return @start_repair(:friend, @design.erase(board, named))
+    }
   }
 
   @scene()
@@ -163,10 +171,11 @@ fn Game.next_tip(edit self) -> Text {
   tip
 }
 
-fn Game.start_repair(edit self) -> Text {
-  evidence = @design.attack(u32.wrap(@lights.next()) & @design.round.row())
-  @repair = Repair(evidence)
-  words.erasure(evidence)
+fn Game.draw_lights(edit self) -> Tiles { u32.wrap(@lights.next()) & @design.round.row() }
+
+fn Game.start_repair(edit self, rival: Rival, evidence: Evidence) -> Text {
+  @repair = Repair(rival, evidence)
+  words.erasure(rival, evidence)
     + @scene()
     + say("Restore what you can with lit and dark. If you're stuck, try hint or done.")
 }
@@ -261,7 +270,7 @@ fn hint(edit repair: Repair) -> Text {
   words.hint(repair.evidence, given)
 }
 
-// After a defeat the player keeps their threads, and the next try has new lights.
+// Unless they beat the opponent, the player keeps their threads, and the next try has new lights.
 fn Game.finish(edit self, repair: Repair) -> Text {
   proved require @design.faces(repair.start)
   claim (Game.win called) == repair.is_won()
@@ -278,10 +287,15 @@ fn Game.finish(edit self, repair: Repair) -> Text {
 
   proof one_attack_tests_them_all(@design, repair.start)
   @repair = none
-  if repair.is_won() { return @win() }
+  if repair.is_won() and repair.rival is :opponent { return @win() }
 
-  say("The opponent wins this one.")
-    + postmortem.of_defeat(repair)
+  outcome = if repair.is_won() {
+    say("You win this one, but only beating the opponent wins the round.")
+  } else {
+    say("{repair.rival.title} wins this one.") + postmortem.of_defeat(repair)
+  }
+
+  outcome
     + "\n"
     + say("Your threads are as you left them. Change them if you like, and type go.")
     + @scene()

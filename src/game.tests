@@ -235,7 +235,8 @@ test "a mistyped repair changes nothing, and threads can't be retied during one"
   expect game.respond("dark ab") == "You can already see b.\n"
   expect game.respond("dark af") == "There's no tile f.\n"
   expect game.respond("mix 2") == "There's no check 2.\n"
-  expect game.respond(each("cut 1", "clear", "tie a", "go")).starts_with("Finish this repair")
+  expect game.respond(each("cut 1", "clear", "tie a", "go", "erase c", "erase z"))
+    .starts_with("Finish this repair")
   expect game.respond("lit a").contains("Patched!")
 }
 
@@ -295,6 +296,8 @@ fn random_line(edit rng: random.Rng, round: Round) -> Text {
     "slide {first}{second}",
     "cut {number}",
     "go",
+    "erase {first}{second}",
+    "erase {first}-{second}",
     "lit {first}",
     "dark {second}",
     "mix 1 {number}",
@@ -370,4 +373,128 @@ test "a player who peeks at the lights still wins only with checks that survive"
   survives = model.unnoticed_flips(model.small_subsets(count, round.erasures), threads) == [0]
   expect replies.contains("Patched!") == survives and game.is_over == survives
   expect not replies.contains("slip")
+}
+
+test "beating a friend doesn't win the round, however strong the threads are" {
+  var game = at_level(1)
+  expect game.enter(["tie a-e", "erase ab"]) == "Your friend may erase only 1 tile.\n"
+  expect game.respond("erase c") == """
+    Your friend erases c. (● lit, ○ dark, ? erased)
+
+              a b c d e
+       tiles  ● ○ ? ○ ○
+           1  ●─○─?─○─○  even
+
+    Restore what you can with lit and dark. If you're stuck, try hint or done.
+
+    """
+  expect game.respond("lit c").ends_with("""
+
+    You win this one, but only beating the opponent wins the round.
+
+    Your threads are as you left them. Change them if you like, and type go.
+
+              a b c d e
+           1  ◆─◆─◆─◆─◆
+
+    0 checks and 0 knots left.
+
+    """)
+  expect game.level == 0 and game.prompt() == "weave> "
+  expect game.enter(["go", "dark a"]).contains("Patched!") and game.level == 1
+}
+
+test "a friend's erasure is refused first for a tile off the row, and uses up no lights" {
+  var game = at_level(3), fresh = at_level(3)
+  expect game.respond("erase abcz") == "There's no tile z.\n"
+  expect game.respond("erase a-c") == "Your friend may erase only 2 tiles.\n"
+  expect game.respond("erase and") == "Name the tiles by letter, as in abd or a-d.\n"
+  expect game.respond("go") == fresh.respond("go")
+}
+
+test "skipping a friend's repair leaves the next level to the opponent" {
+  var game = at_level(3)
+  expect game.enter(["tie abc", "ERASE a,a,B"]).starts_with("Your friend erases a and b.")
+  expect game.enter(["skip", "go"]).starts_with("The opponent erases a and b.")
+}
+
+test "one repair may hold both lost tiles and tiles that can be restored" {
+  var game = at_level(5)
+  _ = game.enter(["tie abc", "tie c-f", "erase a, b and d"])
+  expect game.respond("hint") == "Look at check 2. Its only unknown is d.\n"
+  expect game.respond("mix 1 2").contains("mix  ?─?───?─○─○        odd\n")
+  expect game.respond("hint").ends_with("so d is dark.\n")
+  expect game.respond("lit a").starts_with("That would be a guess.\nUnrecoverable: a and b.")
+  expect game.respond("dark d").starts_with("Yes, d is dark.")
+  expect game.respond("hint").starts_with("No check or mix of checks has just one unknown.")
+
+  report = game.respond("done")
+  expect report.starts_with("Your friend wins this one.\nUnrecoverable: a and b.")
+  expect not report.contains("could still have restored")
+  expect game.enter(["erase abd", "done"]).contains("You could still have restored d.")
+}
+
+// These threads survive 52 of the 56 erasures of three tiles.
+fn nearly_winning_level_six() -> Game {
+  var game = at_level(6)
+  _ = game.enter(["tie aef", "tie bcdeh", "tie bdef", "tie dfgh"])
+  game
+}
+
+test "threads that lose no tile to a friend are called strong enough only for that erasure" {
+  var game = nearly_winning_level_six()
+  expect game.enter(["erase def", "hint"])
+    == "No check has just one unknown, but mixing 1 and 3 leaves only d.\n"
+  expect game.enter(["lit d", "done"]).starts_with("""
+    Your friend wins this one.
+    Erasing d, e and f left no check with just one unknown, so the way in was to
+    mix checks.
+    You could still have restored e and f. Check 2 holds b, c, d, e and h, with an
+    even number lit. Apart from e you can see 2 lit, so e is dark.
+    You slipped on d.
+    Your threads were strong enough for that erasure.
+
+    Your threads are as you left them.
+    """)
+  expect game.enter(["erase g", "lit g"]).contains("You win this one")
+}
+
+// A custom round on a short row, with some checks tied.
+fn random_game(edit rng: random.Rng) -> Game {
+  count = 1 + rng.below(8)
+  round = Round { tiles: count, checks: 26, knots: 676, erasures: 1 + rng.below(count + 1) }
+  var game = Game([custom_level(round)], 0, rng.next())
+  game.design.tie(model.random_threads(edit rng, count))
+  game
+}
+
+test "a friend erases just the tiles named, from go's lights, and the round goes on" (seed: u64) {
+  var rng = random.new(seed), game = random_game(edit rng)
+  design = copy game.design
+  count = design.round.tiles
+  var lights = copy game.lights
+  for _ in 0..4 {
+    erased = model.random_mask(edit rng, count) | (u32(1) << rng.below(count))
+    var replies = game.respond("erase {words.tile_list(erased)}")
+    if erased.count_ones() > design.round.erasures {
+      expect replies.starts_with("Your friend may erase only") and game.repair is none
+      continue
+    }
+
+    // The player peeks at the lights, so every answer is right.
+    board = u32.wrap(lights.next()) & design.round.row()
+    expect model.named_tiles(model.between(replies, "Your friend erases ", ".")) == erased
+    for tile in members(erased) {
+      replies.add(game.respond("{words.shade(model.holds(board, tile))} {letter(tile)}"))
+    }
+
+    lost = model.disputed(model.lookalikes(count, design.threads, board, erased))
+    expect replies.contains("You win this one") == (lost == 0) and not replies.contains("slip")
+    report = if lost == 0 { replies } else { game.respond("done") }
+    if lost != 0 {
+      expect model.named_tiles(model.between(report, "Unrecoverable: ", ".")) == lost
+    }
+
+    expect game.repair is none and not game.is_over and game.design == design
+  }
 }

@@ -30,7 +30,9 @@ pub fn of_defeat(repair: Repair) -> Text {
   claim before declare_stall(named) { named == repair.start.hidden }
 
   // The threads are cleared of blame just when they lost nothing.
-  claim (declare_strong called) == repair.evidence.is_decisive()
+  claim (declare_strong called) == (repair.evidence.is_decisive() and repair.rival is :opponent)
+  claim (declare_strong_for_erasure called)
+    == (repair.evidence.is_decisive() and repair.rival is :friend)
 
   prove are_lettered(repair.erased) and are_lettered(repair.slips)
   evidence = repair.evidence
@@ -42,7 +44,13 @@ pub fn of_defeat(repair: Repair) -> Text {
   }
 
   if repair.slips != 0 { report.add(say("You slipped on {tile_list(repair.slips)}.")) }
-  if twins.is_empty() { report.add(declare_strong()) }
+  if twins.is_empty() {
+    report.add(match repair.rival {
+      :opponent => declare_strong()
+      :friend => declare_strong_for_erasure()
+    })
+  }
+
   report
 }
 
@@ -102,6 +110,9 @@ fn declare_missed(evidence: Evidence, missed: Tiles, step: Deduction) -> Text {
 }
 
 fn declare_strong() -> Text { say("Your threads were strong enough.") }
+
+// A friend may have missed a weakness that the opponent would find.
+fn declare_strong_for_erasure() -> Text { say("Your threads were strong enough for that erasure.") }
 
 // Why no check notices when all of these tiles are flipped.
 fn why_unnoticed(spot: Tiles) -> Text {

@@ -5,7 +5,7 @@ import ./tiles { row_of }
 
 test "each lost tile is shown with two boards, and the reason" {
   // No check holds a, b and c are in the same one, and d, e and f form a ring.
-  repair = Repair(observe(0x7f, 0x40, [0b100_0110, 0b01_1000, 0b11_0000], 0x3f))
+  repair = Repair(:opponent, observe(0x7f, 0x40, [0b100_0110, 0b01_1000, 0b11_0000], 0x3f))
   expect of_defeat(repair) == """
     Unrecoverable: a, b, c, d, e and f. These boards disagree, and each fits every
     visible tile and every check.
@@ -26,7 +26,7 @@ test "each lost tile is shown with two boards, and the reason" {
 }
 
 test "a stall that mixing would have broken isn't called unrecoverable" {
-  repair = Repair(observe(0b111, 0b101, [0b011, 0b110, 0b111], 0b111))
+  repair = Repair(:opponent, observe(0b111, 0b101, [0b011, 0b110, 0b111], 0b111))
   expect of_defeat(repair) == """
     Erasing a, b and c left no check with just one unknown, so the way in was to
     mix checks.
@@ -38,7 +38,7 @@ test "a stall that mixing would have broken isn't called unrecoverable" {
 }
 
 test "lost, missed and mistaken tiles are told apart" {
-  var repair = Repair(observe(0b111, 0, [0b001, 0b010], 0b111))
+  var repair = Repair(:opponent, observe(0b111, 0, [0b001, 0b010], 0b111))
   _ = repair.answer(0, true)
   report = of_defeat(repair)
   expect report.starts_with("Unrecoverable: c. ")
@@ -63,7 +63,7 @@ test "the tiles that a report names are those that its drawn boards dispute" (se
   threads = model.random_threads(edit rng, count)
   board = model.random_mask(edit rng, count)
   erased = model.random_mask(edit rng, count) | model.random_mask(edit rng, count)
-  report = of_defeat(Repair(observe(row_of(count), board, threads, erased)))
+  report = of_defeat(Repair(:opponent, observe(row_of(count), board, threads, erased)))
   boards = drawn_boards(report)
   lost = model.disputed(boards)
 
@@ -93,7 +93,8 @@ test "a report names the weakness that the erasure found, however far the repair
   threads = model.random_threads(edit rng, count)
   unnoticed = model.unnoticed_flips(model.subsets(count), threads)
   for erased in model.subsets(count) {
-    var repair = Repair(observe(row_of(count), model.random_mask(edit rng, count), threads, erased))
+    var repair =
+      Repair(:opponent, observe(row_of(count), model.random_mask(edit rng, count), threads, erased))
     play_badly(edit rng, edit repair)
     if repair.is_won() { continue }
 

@@ -6,7 +6,14 @@ import ./solver { Deduction, Twins, follows, is_explained }
 import ./tiles { Tile, Tiles, bit, has, is_single, is_within }
 import ./weakness { is_stall, is_stuck }
 
+// Whoever chose the erasure.
+pub table Rival | title: Str {
+  opponent      | "The opponent"
+  friend        | "Your friend"
+}
+
 pub type Repair {
+  pub readonly rival: Rival,
   pub readonly evidence: Evidence,
   pub readonly erased: Tiles,
   pub readonly slips: Tiles = 0,  // the tiles that the player got wrong
@@ -37,12 +44,12 @@ pub spec fn is_true_hint(evidence: Evidence, step: Deduction) -> Bool {
     and (is_single(step.checks) or is_stuck(evidence.threads(), evidence.hidden))
 }
 
-pub fn Repair.new(evidence: Evidence) -> Repair {
+pub fn Repair.new(rival: Rival, evidence: Evidence) -> Repair {
   claim identical(result.start, evidence)
     and identical(result.evidence, evidence)
     and result.slips == 0
 
-  Repair { evidence, erased: evidence.hidden, start: proof_only(evidence) }
+  Repair { rival, evidence, erased: evidence.hidden, start: proof_only(evidence) }
 }
 
 // A wrong answer counts as a slip, and the tile is put right so that it misleads no later step.

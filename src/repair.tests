@@ -4,7 +4,7 @@ import ./model
 import ./tiles { members, row_of }
 
 // Tile a is lit, one check holds a and b, and none holds c.
-fn erasing(erased: Tiles) -> Repair { Repair(observe(0b111, 0b001, [0b011], erased)) }
+fn erasing(erased: Tiles) -> Repair { Repair(:opponent, observe(0b111, 0b001, [0b011], erased)) }
 
 test "restoring every tile wins" {
   var repair = erasing(0b001)
@@ -39,7 +39,7 @@ test "following the hints restores just what can be recovered" (seed: u64) {
   threads = model.random_threads(edit rng, count)
   board = model.random_mask(edit rng, count)
   erased = model.random_mask(edit rng, count) | model.random_mask(edit rng, count)
-  var repair = Repair(observe(row_of(count), board, threads, erased))
+  var repair = Repair(:opponent, observe(row_of(count), board, threads, erased))
   while repair.hint() is some(hint) {
     expect repair.answer(hint.step.tile, hint.step.is_lit) is :right(_)
   }

@@ -2,7 +2,7 @@
 import ./design { Design, Refusal, Round }
 import ./evidence { Checks, Evidence }
 import ./picture
-import ./repair { Hint, is_true_hint }
+import ./repair { Hint, Rival, is_true_hint }
 import ./solver { Deduction, is_explained }
 import ./tiles { Tiles, are_lettered, bit, is_single, letter, members }
 
@@ -26,6 +26,7 @@ pub const help = """
     clear        cut every check
     tip          get advice on this level
     go           light the tiles, and face the opponent
+    erase abd    face a friend, who erases a, b and d
   While you repair:
     lit c        say that c was lit (name several tiles if you like)
     dark c       say that c was dark
@@ -74,6 +75,8 @@ pub fn refusal(design: Design, reason: Refusal) -> Text {
     :too_many_checks => "This round allows only {design.round.checks.with_noun("check", "checks")}."
     :too_little_thread(needed) =>
       "That takes {needed.with_noun("knot", "knots")}, and you have {design.knots_left()} left."
+    :too_many_tiles =>
+      "Your friend may erase only {design.round.erasures.with_noun("tile", "tiles")}."
   })
 }
 
@@ -83,8 +86,8 @@ pub fn off_the_row(strays: Tiles) -> Text {
   "There's no tile {letter(strays.trailing_zeros())}."
 }
 
-pub fn erasure(evidence: Evidence) -> Text {
-  say("The opponent erases {tile_list(evidence.hidden)}. (● lit, ○ dark, ? erased)")
+pub fn erasure(rival: Rival, evidence: Evidence) -> Text {
+  say("{rival.title} erases {tile_list(evidence.hidden)}. (● lit, ○ dark, ? erased)")
 }
 
 pub fn hint(evidence: Evidence, given: Hint) -> Text {

@@ -18,7 +18,7 @@ test "a player who works through a hint's words finds that each is true" (seed: 
   threads = model.random_threads(edit rng, count)
   board = model.random_mask(edit rng, count)
   erased = model.random_mask(edit rng, count) | model.random_mask(edit rng, count)
-  var repair = Repair(observe(row_of(count), board, threads, erased))
+  var repair = Repair(:opponent, observe(row_of(count), board, threads, erased))
   while repair.hint() is some(given) {
     hidden = repair.evidence.hidden
     pointer = hint(repair.evidence, given)
@@ -55,6 +55,7 @@ test "a list that's typed as the game writes it names just those tiles or checks
     for list in [tile_list(named), members(named).map(tile => letter(tile)).join("")] {
       expect command.parse("tie {list}") == :tying(:tie(named))
       expect command.parse("slide {list}") == :tying(:slide(named))
+      expect command.parse("erase {list}") == :tying(:erase(named))
       expect command.parse("lit {list}") == :repairing(:mark(named, true))
       expect command.parse("dark {list}") == :repairing(:mark(named, false))
     }

@@ -125,6 +125,11 @@ pub fn Design.erase(self, board: Tiles, erased: Tiles) -> Evidence {
   observe(@round.row(), board, @threads, erased)
 }
 
+// The most tiles that any allowed erasure takes for good.
+pub fn Design.most_lost(self) -> Int {
+  (opponent.largest_loss(@round.row(), @threads, @round.erasures) else 0).count_ones()
+}
+
 // The player can work out the whole board just when their checks survive every allowed erasure.
 pub proof fn one_attack_tests_them_all(design: Design, evidence: Evidence) {
   require design.faces(evidence)

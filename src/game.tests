@@ -391,6 +391,7 @@ test "beating a friend doesn't win the round, however strong the threads are" {
   expect game.respond("lit c").ends_with("""
 
     You win this one, but only beating the opponent wins the round.
+    Your friend took 0 tiles for good. The opponent would take 0.
 
     Your threads are as you left them. Change them if you like, and type go.
 
@@ -431,7 +432,12 @@ test "one repair may hold both lost tiles and tiles that can be restored" {
   report = game.respond("done")
   expect report.starts_with("Your friend wins this one.\nUnrecoverable: a and b.")
   expect not report.contains("could still have restored")
-  expect game.enter(["erase abd", "done"]).contains("You could still have restored d.")
+
+  // A tile that could have been restored wasn't taken for good.
+  unfinished = game.enter(["erase abd", "done"])
+  rating = "\nYour friend took 2 tiles for good. The opponent would take 3.\n\n"
+  expect unfinished.contains("You could still have restored d.")
+  expect report.contains(rating) and unfinished.contains(rating)
 }
 
 // These threads survive 52 of the 56 erasures of three tiles.
@@ -453,10 +459,25 @@ test "threads that lose no tile to a friend are called strong enough only for th
     even number lit. Apart from e you can see 2 lit, so e is dark.
     You slipped on d.
     Your threads were strong enough for that erasure.
+    Your friend took 0 tiles for good. The opponent would take 3.
 
     Your threads are as you left them.
     """)
   expect game.enter(["erase g", "lit g"]).contains("You win this one")
+}
+
+fn allowing_more_than_the_row() -> Game {
+  Game([custom_level(Round { tiles: 3, checks: 3, knots: 5, erasures: 5 })], 0, 1)
+}
+
+test "a friend may erase the whole of a custom row, and only a friend's attack is rated" {
+  var game = allowing_more_than_the_row()
+  _ = game.enter(["tie ab", "tie bc", "go", "done"])
+  won = game.enter(["tie c", "erase a-c", "dark c", "lit b", "dark a"])
+  expect won.contains("round.\nYour friend took 0 tiles for good. The opponent would take 0.\n")
+  expect game.enter(["go", "done"]).contains("\nYour threads were strong enough.\n\n")
+  expect game.enter(["cut 1", "erase a", "done"])
+    .contains("touches a.\nYour friend took 1 tile for good. The opponent would take 1.\n")
 }
 
 // A custom round on a short row, with some checks tied.
@@ -472,6 +493,9 @@ test "a friend erases just the tiles named, from go's lights, and the round goes
   var rng = random.new(seed), game = random_game(edit rng)
   design = copy game.design
   count = design.round.tiles
+  allowed = model.small_subsets(count, design.round.erasures)
+  unnoticed = model.unnoticed_flips(allowed, design.threads)
+  most_lost = allowed.map(mask => model.lost_tiles(unnoticed, mask).count_ones()).max()
   var lights = copy game.lights
   for _ in 0..4 {
     erased = model.random_mask(edit rng, count) | (u32(1) << rng.below(count))
@@ -495,6 +519,8 @@ test "a friend erases just the tiles named, from go's lights, and the round goes
       expect model.named_tiles(model.between(report, "Unrecoverable: ", ".")) == lost
     }
 
+    expect model.between(report, "friend took ", " tile").to_int() == lost.count_ones()
+    expect model.between(report, "would take ", ".").to_int() == most_lost
     expect game.repair is none and not game.is_over and game.design == design
   }
 }

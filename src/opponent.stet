@@ -27,7 +27,7 @@ pub fn choose_erasure(row: Tiles, threads: Threads, allowance: TileCount) -> Til
 }
 
 // The most tiles that can be erased so that none of them can be recovered.
-fn largest_loss(row: Tiles, threads: Threads, allowance: TileCount) -> Tiles? {
+pub fn largest_loss(row: Tiles, threads: Threads, allowance: TileCount) -> Tiles? {
   proved require are_lettered(row)
   claim if result is some(erased) {
     erased != 0 and is_allowed(row, allowance, erased) and lost_tiles(threads, erased) == erased

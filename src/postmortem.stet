@@ -1,4 +1,5 @@
 // Shows the weakness behind a defeat. This is the only place where a tile is called unrecoverable.
+import ./design { Design }
 import ./evidence { Evidence, fits_differ_blindly }
 import ./picture
 import ./repair { Repair }
@@ -52,6 +53,11 @@ pub fn of_defeat(repair: Repair) -> Text {
   }
 
   report
+}
+
+// Compares a friend's erasure with the worst that the round allows.
+pub fn rating(design: Design, repair: Repair) -> Text {
+  words.rating(disputed(solver.all_twins(repair.evidence)).count_ones(), design.most_lost())
 }
 
 pub fn of_twins(evidence: Evidence, twins: [Twins]) -> Text {

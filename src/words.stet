@@ -90,6 +90,11 @@ pub fn erasure(rival: Rival, evidence: Evidence) -> Text {
   say("{rival.title} erases {tile_list(evidence.hidden)}. (● lit, ○ dark, ? erased)")
 }
 
+pub fn rating(taken: Int, most: Int) -> Text {
+  tiles = taken.with_noun("tile", "tiles")
+  say("Your friend took {tiles} for good. The opponent would take {most}.")
+}
+
 pub fn hint(evidence: Evidence, given: Hint) -> Text {
   proved require is_true_hint(evidence, given.step)
 

@@ -11,6 +11,7 @@ import ./tiles {
 import ./weakness {
   is_allowed, is_blind, is_stall, is_stuck, is_sum_of, is_worst, lost_tiles, union_of,
 }
+import ./blind_spots { BlindSpots }
 
 part proofs/opponent
 
@@ -100,62 +101,6 @@ fn search_losses(spots: BlindSpots, taken: Tiles, allowance: TileCount, edit bes
   proof losses_that_spare(spots.all(), rest.all(), tile)
   proof one_less_to_decide(spots.reach, rest.reach, taken, tile)
   search_losses(rest, taken, allowance, edit best)
-}
-
-// Blind spots whose sums give all the others. Their union, `reach`, is every tile that can be lost.
-type BlindSpots { masks: [Tiles; max_tiles] = [0; max_tiles], count: Size = 0, reach: Tiles = 0 }
-  claim @count <= max_tiles and @reach == union_of(@masks[..@count])
-
-spec fn BlindSpots.all(self) -> [Tiles] { @masks[..@count] }
-
-fn BlindSpots.of(masks: [Tiles]) -> BlindSpots {
-  proved require masks.size <= max_tiles
-  claim result.all() == masks
-
-  var spots = BlindSpots {}
-  for at, mask in masks {
-    invariant spots.all() == masks[..at]
-
-    spots.push(mask)
-  }
-
-  spots
-}
-
-inline fn BlindSpots.push(edit self, mask: Tiles) {
-  proved require @count < max_tiles
-  claim @all() == (old self).all() + [mask]
-
-  @masks[@count] = mask
-  @count += 1
-  @reach |= mask
-}
-
-// The blind spots that avoid a tile. The first that has it is used up to cancel it from the rest.
-fn BlindSpots.sparing(self, tile: Tiles) -> BlindSpots {
-  proved require is_single(tile)
-  claim every flip: Tiles {
-    is_sum_of(result.all(), flip) == (is_sum_of(@all(), flip) and flip & tile == 0)
-  }
-
-  var rest = BlindSpots {}, pivot: Tiles = 0
-  for at, mask in @masks[..@count] {
-    invariant rest.count <= at
-
-    // The masks so far have the same sums as `rest` and the pivot do.
-    invariant is_split(@all()[..at], rest.all(), pivot, tile)
-
-    proof splits_one_more(@all()[..at], rest.all(), pivot, tile, mask)
-    if mask & tile == 0 {
-      rest.push(mask)
-    } else if pivot == 0 {
-      pivot = mask
-    } else {
-      rest.push(mask ^ pivot)
-    }
-  }
-
-  rest
 }
 
 // The fewest tiles that can be erased so that no check has just one unknown.

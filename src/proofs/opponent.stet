@@ -86,50 +86,6 @@ proof fn losses_that_spare(masks: [Tiles], rest: [Tiles], tile: Tiles) {
   weakness.union_is_within(rest, union_of(masks) & ~tile)
 }
 
-// The sums of the masks that avoid the tile are the sums of `rest`, and the others are those with
-// the pivot added.
-spec fn is_split(masks: [Tiles], rest: [Tiles], pivot: Tiles, tile: Tiles) -> Bool {
-  (pivot == 0 or pivot & tile != 0) and every flip: Tiles {
-    if flip & tile == 0 {
-      is_sum_of(masks, flip) == is_sum_of(rest, flip)
-    } else {
-      not is_sum_of(rest, flip) and is_sum_of(masks, flip) == is_sum_of(rest, flip ^ pivot)
-    }
-  }
-}
-
-proof fn splits_one_more(masks: [Tiles], rest: [Tiles], pivot: Tiles, tile: Tiles, mask: Tiles) {
-  require is_single(tile), is_split(masks, rest, pivot, tile)
-  claim if mask & tile == 0 { is_split(masks + [mask], rest + [mask], pivot, tile) }
-  claim if mask & tile != 0 and pivot == 0 { is_split(masks + [mask], rest, mask, tile) }
-  claim if mask & tile != 0 and pivot != 0 {
-    is_split(masks + [mask], rest + [mask ^ pivot], pivot, tile)
-  }
-
-  weakness.sums_with_one_more(masks, mask)
-  weakness.sums_with_one_more(rest, mask)
-  weakness.sums_with_one_more(rest, mask ^ pivot)
-  prove every flip: Tiles {
-    if mask & tile == 0 and flip & tile != 0 {
-      is_sum_of(masks + [mask], flip) == is_sum_of(rest + [mask], flip ^ pivot)
-    }
-  } by {
-    prove (flip ^ mask) ^ pivot == (flip ^ pivot) ^ mask
-    prove is_sum_of(masks, flip ^ mask) == is_sum_of(rest, (flip ^ mask) ^ pivot)
-  }
-
-  prove every flip: Tiles {
-    if mask & tile != 0 and pivot != 0 {
-      is_sum_of(masks + [mask], flip)
-        == is_sum_of(rest + [mask ^ pivot], if flip & tile == 0 { flip } else { flip ^ pivot })
-    }
-  } by {
-    prove (flip ^ mask) ^ pivot == flip ^ (mask ^ pivot)
-    prove (flip ^ pivot) ^ (mask ^ pivot) == flip ^ mask
-    prove ((flip ^ mask) & tile == 0) == (flip & tile != 0) by bits
-  }
-}
-
 proof fn one_less_to_decide(reach: Tiles, rest: Tiles, taken: Tiles, tile: Tiles) {
   require tile != 0, is_within(tile, reach & ~taken), is_within(rest, reach & ~tile)
   claim (rest & ~taken).count_ones() < (reach & ~taken).count_ones()

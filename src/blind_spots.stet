@@ -35,6 +35,16 @@ inline fn BlindSpots.push(edit self, mask: Tiles) {
   @reach |= mask
 }
 
+// Any blind spot would be a right answer, but the first keeps a count quick. Echelon lists them in
+// the order of their last tiles, and `sparing` keeps that order.
+pub fn BlindSpots.first(self) -> Tiles? {
+  for mask in @masks[..@count] {
+    if mask != 0 { return mask }
+  }
+
+  none
+}
+
 // The blind spots that avoid a tile. The first that has it is used up to cancel it from the rest.
 pub fn BlindSpots.sparing(self, tile: Tiles) -> BlindSpots {
   proved require is_single(tile)

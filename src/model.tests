@@ -63,6 +63,16 @@ pub fn lost_tiles(unnoticed: [u32], erased: u32) -> u32 {
   disputed(unnoticed.filter(flip => flip & ~erased == 0))
 }
 
+// The tiles' letters, in order and run together.
+pub fn spelled(tiles: u32) -> Text {
+  var word = ""
+  for tile in 0..26 {
+    if holds(tiles, tile) { word.push(u8('a' + tile)) }
+  }
+
+  word
+}
+
 // The tiles that a sentence names, which are its words of one letter.
 pub fn named_tiles(text: Str) -> u32 {
   var tiles: u32 = 0

@@ -1,14 +1,15 @@
 // Counts the erasures that some threads survive, which are those that hold no blind spot.
 //
-// A search decides on one tile at a time, as the opponent's do. Each call covers the erasures that
-// have every `taken` tile and any of the `open` ones, and `spots` has the blind spots among those.
+// Each search decides on one tile at a time, as the opponent's do. Each call covers the erasures
+// that have every `taken` tile and any of the `open` ones, and `spots` has the blind spots among
+// those.
 import ./blind_spots { BlindSpots }
 import ./echelon { Echelon }
 import ./evidence { Threads }
 import ./tiles { TileCount, Tiles, are_lettered, lowest, max_tiles }
 
 // How the threads fare against all the erasures of one size.
-pub data Odds { size: TileCount, survived: Int, total: Int }
+pub data Odds { size: TileCount, survived: Int, total: Int, first_failure: Tiles? }
 
 // A number for each size of erasure, from 0 tiles up.
 type Counts = [Int; max_tiles + 1]
@@ -23,7 +24,12 @@ pub fn by_size(row: Tiles, threads: Threads, allowance: TileCount) -> List<Odds>
 
   var all = List<Odds>()
   for size in 1..min(allowance, row.count_ones()) + 1 {
-    all.push(Odds { size, survived: survived[size], total: binomials[row.count_ones()][size] })
+    all.push(Odds {
+      size,
+      survived: survived[size],
+      total: binomials[row.count_ones()][size],
+      first_failure: first_failure(spots, 0, row, size),
+    })
   }
 
   all
@@ -51,6 +57,19 @@ fn count_all(taken: Tiles, open: Tiles, edit counts: Counts) {
   for more in 0..open.count_ones() + 1 {
     counts[taken.count_ones() + more] += binomials[open.count_ones()][more]
   }
+}
+
+// Taking the lowest open tile before sparing it tries the erasures in dictionary order.
+fn first_failure(spots: BlindSpots, taken: Tiles, open: Tiles, size: TileCount) -> Tiles? {
+  if spots.reach == 0 or not (taken.count_ones() <= size <= (taken | open).count_ones()) {
+    return none
+  }
+
+  if open == 0 { return taken }
+
+  tile = lowest(open)
+  first_failure(spots, taken | tile, open & ~tile, size)
+    else first_failure(spots.sparing(tile), taken, open & ~tile, size)
 }
 
 // There are `binomials[n][k]` ways to choose k of n tiles.

@@ -9,7 +9,12 @@ fn expect_exact_odds(count: TileCount, threads: Threads, allowance: TileCount) {
   expected = List.filled_by(min(count, allowance), index => {
     erasures = allowed.filter(mask => mask.count_ones() == index + 1)
     failures = erasures.filter(mask => model.lost_tiles(unnoticed, mask) != 0)
-    Odds { size: index + 1, survived: erasures.size - failures.size, total: erasures.size }
+    Odds {
+      size: index + 1,
+      survived: erasures.size - failures.size,
+      total: erasures.size,
+      first_failure: failures.min_by(mask => model.spelled(mask)),
+    }
   })
 
   expect by_size(row_of(count), threads, allowance) == expected
@@ -45,4 +50,10 @@ test "on the longest row, no checks survive nothing, and a check for each tile s
   expect bare.all(odds => odds.survived == 0) and bare.sum(odds => odds.total) == (1 << 26) - 1
   copied = by_size(row_of(26), List.filled_by(26, tile => u32(1) << tile), 26)
   expect copied.all(odds => odds.survived == odds.total) and copied[12].total == 10_400_600
+}
+
+test "the first failure is first in the dictionary, though a later one ends sooner" {
+  // The failures of two tiles are ad and bc.
+  expect by_size(0b1111, [0b1001, 0b0110], 3).map(odds => odds.first_failure)
+    == [none, 0b1001, 0b0111]
 }

@@ -5,7 +5,7 @@ import ./tiles { Tiles, are_lettered, bit, max_tiles }
 pub type Command = general(General) | tying(Tying) | repairing(Repairing)
 
 pub type General = show | help | skip | quit
-pub type Tying = tie(Tiles) | slide(Tiles) | cut(Checks) | clear | tip | go | erase(Tiles)
+pub type Tying = tie(Tiles) | slide(Tiles) | cut(Checks) | clear | tip | go | erase(Tiles) | odds
 pub type Repairing = mark(Tiles, is_lit: Bool) | mix(Checks) | hint | done
 
 pub table Mistake | message: Str {
@@ -49,6 +49,7 @@ table one_word(verb: Str) -> Command? {
   "clear"          => :tying(:clear)
   "tip"            => :tying(:tip)
   "go"             => :tying(:go)
+  "odds"           => :tying(:odds)
   "hint"           => :repairing(:hint)
   "done"           => :repairing(:done)
   else             => none

@@ -1,6 +1,7 @@
 // The first half of a round, in which the player spends thread on checks.
 import cli
 import ./evidence { Evidence, Threads, disputed_tiles_are_lost, have_same_checks, observe }
+import ./odds { Odds }
 import ./opponent
 import ./tiles { TileCount, Tiles, are_lettered, is_within, max_tiles, row_of }
 import ./weakness { is_allowed, is_blind, is_worst, lost_tiles }
@@ -129,6 +130,8 @@ pub fn Design.erase(self, board: Tiles, erased: Tiles) -> Evidence {
 pub fn Design.most_lost(self) -> Int {
   (opponent.largest_loss(@round.row(), @threads, @round.erasures) else 0).count_ones()
 }
+
+pub fn Design.odds(self) -> List<Odds> { odds.by_size(@round.row(), @threads, @round.erasures) }
 
 // The player can work out the whole board just when their checks survive every allowed erasure.
 pub proof fn one_attack_tests_them_all(design: Design, evidence: Evidence) {

@@ -153,6 +153,7 @@ fn Game.run_tying(edit self, action: Tying) -> Text {
       board = @draw_lights()
       return @start_repair(:friend, @design.erase(board, named))
     }
+    :odds => return @design.odds().map(odds => words.survival(odds)).join("")
   }
 
   @scene()

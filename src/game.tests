@@ -235,7 +235,7 @@ test "a mistyped repair changes nothing, and threads can't be retied during one"
   expect game.respond("dark ab") == "You can already see b.\n"
   expect game.respond("dark af") == "There's no tile f.\n"
   expect game.respond("mix 2") == "There's no check 2.\n"
-  expect game.respond(each("cut 1", "clear", "tie a", "go", "erase c", "erase z"))
+  expect game.respond(each("cut 1", "clear", "tie a", "go", "erase c", "erase z", "odds"))
     .starts_with("Finish this repair")
   expect game.respond("lit a").contains("Patched!")
 }
@@ -306,6 +306,7 @@ fn random_line(edit rng: random.Rng, round: Round) -> Text {
     "done",
     "show",
     "tip",
+    "odds",
     "help",
   ]
   lines[rng.below(lines.size)]
@@ -522,5 +523,75 @@ test "a friend erases just the tiles named, from go's lights, and the round goes
     expect model.between(report, "friend took ", " tile").to_int() == lost.count_ones()
     expect model.between(report, "would take ", ".").to_int() == most_lost
     expect game.repair is none and not game.is_over and game.design == design
+  }
+}
+
+test "the help lists erase and odds after go" {
+  var game = at_level(3)
+  expect game.respond("help").contains("""
+      go           light the tiles, and face the opponent
+      erase abd    face a friend, who erases a, b and d
+      odds         count the erasures that your threads survive
+    While you repair:
+    """)
+}
+
+test "odds has a line for each size, and changes nothing" {
+  var game = nearly_winning_level_six(), fresh = nearly_winning_level_six()
+  expect game.respond("odds") == """
+    Your threads survive 8 of 8 erasures of 1 tile.
+    Your threads survive 28 of 28 erasures of 2 tiles.
+    Your threads survive 52 of 56 erasures of 3 tiles. Try erase abe.
+
+    """
+  expect game.respond("go") == fresh.respond("go")
+}
+
+test "odds works with no checks, and stops at the allowance or the end of the row" {
+  var bare = at_level(3), first = at_level(1), short = allowing_more_than_the_row()
+  expect bare.respond("odds") == """
+    Your threads survive 0 of 6 erasures of 1 tile. Try erase a.
+    Your threads survive 0 of 15 erasures of 2 tiles. Try erase ab.
+
+    """
+  expect first.enter(["tie a-e", "odds"]) == "Your threads survive 5 of 5 erasures of 1 tile.\n"
+  expect short.enter(["tie ab", "tie bc", "odds"]) == """
+    Your threads survive 3 of 3 erasures of 1 tile.
+    Your threads survive 3 of 3 erasures of 2 tiles.
+    Your threads survive 0 of 1 erasure of 3 tiles. Try erase abc.
+
+    """
+}
+
+test "odds tells a near miss at level 8 from the winner" {
+  var game = at_level(8)
+  expect game.enter(["slide abcdefgm", "odds"]) == """
+    Your threads survive 23 of 23 erasures of 1 tile.
+    Your threads survive 253 of 253 erasures of 2 tiles.
+    Your threads survive 1769 of 1771 erasures of 3 tiles. Try erase efr.
+    Your threads survive 8807 of 8855 erasures of 4 tiles. Try erase aefr.
+    Your threads survive 33099 of 33649 erasures of 5 tiles. Try erase abefr.
+    Your threads survive 96941 of 100947 erasures of 6 tiles. Try erase abcefr.
+
+    """
+  expect game.enter(["clear", "slide abcdehkm", "odds"]) == """
+    Your threads survive 23 of 23 erasures of 1 tile.
+    Your threads survive 253 of 253 erasures of 2 tiles.
+    Your threads survive 1771 of 1771 erasures of 3 tiles.
+    Your threads survive 8855 of 8855 erasures of 4 tiles.
+    Your threads survive 33649 of 33649 erasures of 5 tiles.
+    Your threads survive 100947 of 100947 erasures of 6 tiles.
+
+    """
+}
+
+test "each erasure that odds suggests can be typed, and takes a tile for good" (seed: u64) {
+  var rng = random.new(seed), game = random_game(edit rng)
+  for index, line in game.respond("odds").lines() {
+    [survived, total, size] = model.named_numbers(line) else panic("a line has three numbers")
+    expect size == index + 1 and line.contains("Try") == (survived < total)
+    if survived < total {
+      expect game.enter([model.between(line, "Try ", "."), "done"]).contains("Unrecoverable")
+    }
   }
 }

@@ -1,7 +1,7 @@
 // Draws the row of tiles, with a thread under it for each check.
 import ./design { Design }
 import ./evidence { Check, Checks, Evidence, are_among }
-import ./tiles { Tiles, are_lettered, has, letter, members }
+import ./tiles { Tiles, are_lettered, has, letter, members, run_together }
 
 const label_width = 8
 
@@ -44,7 +44,7 @@ pub fn of_boards(evidence: Evidence, boards: [Tiles]) -> Text {
 
   var picture = letters(evidence.row) + visible_row(evidence)
   for index, board in boards {
-    flipped = members(board ^ boards[0]).map(tile => letter(tile)).join("")
+    flipped = run_together(board ^ boards[0])
     note = if index == 0 { "" } else { "flips {flipped}" }
     picture.add(line("board {index + 1}", spaced(evidence.row, tile => light(board, tile)), note))
   }

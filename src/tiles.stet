@@ -110,6 +110,13 @@ pub fn letter(tile: Tile) -> Text {
   "{Char(u8('a' + tile))}"
 }
 
+// The letters in order, with nothing between them.
+pub fn run_together(tiles: Tiles) -> Text {
+  proved require are_lettered(tiles)
+
+  members(tiles).map(tile => letter(tile)).join("")
+}
+
 // In a list of tiles or checks, this word counts as a comma.
 pub fn is_and(word: Str) -> Bool { word.equals_no_case_ascii("and") }
 

@@ -1,10 +1,11 @@
 // Puts the game's findings into sentences.
 import ./design { Design, Refusal, Round }
 import ./evidence { Checks, Evidence }
+import ./odds { Odds }
 import ./picture
 import ./repair { Hint, Rival, is_true_hint }
 import ./solver { Deduction, is_explained }
-import ./tiles { Tiles, are_lettered, bit, is_single, letter, members }
+import ./tiles { Tiles, are_lettered, bit, is_single, letter, members, run_together }
 
 const page_width = 78
 
@@ -27,6 +28,7 @@ pub const help = """
     tip          get advice on this level
     go           light the tiles, and face the opponent
     erase abd    face a friend, who erases a, b and d
+    odds         count the erasures that your threads survive
   While you repair:
     lit c        say that c was lit (name several tiles if you like)
     dark c       say that c was dark
@@ -93,6 +95,19 @@ pub fn erasure(rival: Rival, evidence: Evidence) -> Text {
 pub fn rating(taken: Int, most: Int) -> Text {
   tiles = taken.with_noun("tile", "tiles")
   say("Your friend took {tiles} for good. The opponent would take {most}.")
+}
+
+pub fn survival(odds: Odds) -> Text {
+  // `with_noun` would put commas in a long number.
+  erasures = if odds.total == 1 { "erasure" } else { "erasures" }
+  tiles = odds.size.with_noun("tile", "tiles")
+  advice = if odds.first_failure is some(erased) {
+    " Try erase {run_together(erased)}."
+  } else {
+    ""
+  }
+
+  say("Your threads survive {odds.survived} of {odds.total} {erasures} of {tiles}.{advice}")
 }
 
 pub fn hint(evidence: Evidence, given: Hint) -> Text {

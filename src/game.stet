@@ -296,13 +296,8 @@ fn Game.finish(edit self, repair: Repair) -> Text {
     say("{repair.rival.title} wins this one.") + postmortem.of_defeat(repair)
   }
 
-  postscript = match repair.rival {
-    :opponent => ""
-    :friend => postmortem.rating(@design, repair)
-  }
-
   outcome
-    + postscript
+    + postmortem.postscript(@design, repair)
     + "\n"
     + say("Your threads are as you left them. Change them if you like, and type go.")
     + @scene()

@@ -595,3 +595,42 @@ test "each erasure that odds suggests can be typed, and takes a tile for good" (
     }
   }
 }
+
+fn ends_with_line(report: Str, line: Str) -> Bool {
+  report.contains(".\n{line}\n\nYour threads are as you left them.")
+}
+
+test "when the opponent takes tiles for good, its report ends with the last line of odds" {
+  var six = nearly_winning_level_six(), seven = at_level(7), eight = at_level(8)
+  var short = allowing_more_than_the_row()
+  expect six.enter(["go", "lit a"]).ends_with("them all changes none.\n")
+  expect ends_with_line(
+    six.respond("done"),
+    "Your threads survive 52 of 56 erasures of 3 tiles. Try erase abe.",
+  )
+  expect ends_with_line(
+    seven.enter(["slide abfh", "go", "done"]),
+    "Your threads survive 1350 of 1365 erasures of 4 tiles. Try erase adej.",
+  )
+  expect ends_with_line(
+    eight.enter(["tie a-w", "go", "done"]),
+    "Your threads survive 0 of 100947 erasures of 6 tiles. Try erase abcdef.",
+  )
+  expect ends_with_line(
+    short.enter(["tie ab", "tie bc", "go", "done"]),
+    "Your threads survive 0 of 1 erasure of 3 tiles. Try erase abc.",
+  )
+}
+
+test "odds shows a failure just when the opponent takes a tile, and only then is it reported" (
+  seed: u64,
+) {
+  var rng = random.new(seed), game = random_game(edit rng)
+  odds = game.respond("odds")
+  last = odds.lines().last() else panic("odds has a line")
+  report = game.enter(["go", "done"])
+  takes_tiles = report.contains("Unrecoverable")
+  expect odds.contains("Try") == takes_tiles and last.contains("Try") == takes_tiles
+  expect report.contains("survive") == takes_tiles and ends_with_line(report, last) == takes_tiles
+  expect not game.enter(["erase a", "done"]).contains("survive")
+}

@@ -55,9 +55,17 @@ pub fn of_defeat(repair: Repair) -> Text {
   report
 }
 
-// Compares a friend's erasure with the worst that the round allows.
-pub fn rating(design: Design, repair: Repair) -> Text {
-  words.rating(disputed(solver.all_twins(repair.evidence)).count_ones(), design.most_lost())
+// Compares a repair's erasure with the others that the round allows.
+pub fn postscript(design: Design, repair: Repair) -> Text {
+  lost = disputed(solver.all_twins(repair.evidence))
+  match repair.rival {
+    :friend => words.rating(lost.count_ones(), design.most_lost())
+    :opponent => {
+      if lost == 0 { return "" }
+      all = design.odds()
+      words.survival(all[all.size - 1])
+    }
+  }
 }
 
 pub fn of_twins(evidence: Evidence, twins: [Twins]) -> Text {

@@ -1,11 +1,13 @@
 #!/usr/bin/env python3
 """Plays the built program, $PROGRAM, as a person would: from what's on the screen alone."""
 import itertools
+import math
 import os
 import random
 import re
 import string
 import subprocess
+import textwrap
 
 SOLUTIONS = [
     ["tie a-e"],
@@ -105,10 +107,15 @@ def win_every_level(seed):
     game.finish()
 
 
-def lose_on_the_longest_row(threads, allowance):
+def tie_on_the_longest_row(threads, allowance):
     game = Game(f"--seed 1 custom --tiles 26 --checks 26 --knots 676 --erasures {allowance}")
     for thread in threads:
         game.enter("tie " + "".join(string.ascii_lowercase[at] for at in range(26) if thread >> at & 1))
+    return game
+
+
+def lose_on_the_longest_row(threads, allowance):
+    game = tie_on_the_longest_row(threads, allowance)
     screen = Screen(game.enter("go"))
     assert 1 <= len(screen.erased) <= allowance
     report = game.enter("done")
@@ -124,6 +131,30 @@ def lose_on_the_longest_row(threads, allowance):
         assert "could still have restored" in report, report
 
 
+def odds_on_the_longest_row(threads):
+    game = tie_on_the_longest_row(threads, 26)
+    odds = game.enter("odds")
+    game.finish()
+    return odds.removesuffix("weave> ").strip()
+
+
+def check_known_odds():
+    """The odds after `slide abcdehkm`, as the owner gave them."""
+    totals = [math.comb(26, size) for size in range(1, 27)]
+    counts = totals[:6] + [657720, 1560505, 3106082, 5190944, 7175136, 7832152, 6026608, 2414880] + [0] * 12
+    failures = [None] * 6 + [
+        "defgiru", "adefgiru", "abdefgiru", "abcdefgiru", "abcdefghiru",
+        "abcdefghijno", "abcdefghijkls", "abcdefghijklms",
+    ] + [string.ascii_lowercase[:size] for size in range(15, 27)]
+
+    lines = []
+    for size, (count, total, failure) in enumerate(zip(counts, totals, failures, strict=True), 1):
+        line = f"Your threads survive {count} of {total} erasure{'s' * (total > 1)} of {size} tile{'s' * (size > 1)}."
+        lines += textwrap.wrap(line + (f" Try erase {failure}." if failure else ""), 78)
+    odds = odds_on_the_longest_row([0b1_0100_1001_1111 << step for step in range(14)])
+    assert odds.splitlines() == lines, odds
+
+
 for seed in range(5):
     win_every_level(seed)
 
@@ -134,3 +165,12 @@ for allowance in range(1, 27):
 rng = random.Random(1)
 for count, allowance in itertools.product([0, 1, 7, 13, 20, 26], [1, 5, 9, 13, 25, 26]):
     lose_on_the_longest_row([rng.randrange(1, 1 << 26) for _ in range(count)], allowance)
+
+check_known_odds()
+
+# Counting is slowest with about half as many checks as tiles. Short checks leave many tiles in no
+# blind spot, or many in small ones, which would slow down a search that tried every erasure.
+drawn = [[rng.randrange(1, 1 << 26) for _ in range(count)] for count in range(27)]
+short = [[1 << at for at in range(25)], [3 << at for at in range(25)], [0x2001 << at for at in range(13)]]
+for threads in [CLIMBED, GOLAY, *drawn, *short]:
+    assert odds_on_the_longest_row(threads).count("Your threads survive") == 26

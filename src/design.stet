@@ -28,6 +28,10 @@ pub type Refusal =
 
 // Refuses an erasure that a friend may not make.
 pub fn Round.check_erasure(self, erased: Tiles) {
+  claim succeeds == is_allowed(@row(), @erasures, erased)
+  claim if not is_within(erased, @row()) { fails Refusal.off_the_row(_) }
+  claim if fails Refusal.off_the_row(strays) { strays != 0 and strays == erased & ~@row() }
+
   if erased & ~@row() != 0 { fail Refusal.off_the_row(erased & ~@row()) }
   if erased.count_ones() > @erasures { fail Refusal.too_many_tiles }
 }
@@ -100,6 +104,13 @@ pub spec fn Design.survives(self) -> Bool {
   }
 }
 
+// The evidence is of these threads, after an erasure that the round allows.
+pub spec fn Design.allows(self, evidence: Evidence) -> Bool {
+  evidence.row == @round.row()
+    and evidence.threads() == @threads
+    and is_allowed(@round.row(), @round.erasures, evidence.hidden)
+}
+
 // The evidence is of these threads, after the worst erasure that the round allows.
 pub spec fn Design.faces(self, evidence: Evidence) -> Bool {
   evidence.row == @round.row()
@@ -122,12 +133,27 @@ pub fn Design.attack(self, board: Tiles) -> Evidence {
 pub fn Design.erase(self, board: Tiles, erased: Tiles) -> Evidence {
   proved require is_within(board, @round.row())
     and is_allowed(@round.row(), @round.erasures, erased)
+  claim result.hidden == erased and result.fits(board) and @allows(result)
 
   observe(@round.row(), board, @threads, erased)
 }
 
-// The most tiles that any allowed erasure takes for good.
+// Some allowed erasure takes this many tiles for good, and none takes more.
+pub spec fn Design.loses_at_worst(self, count: Int) -> Bool {
+  every erased: Tiles {
+    if is_allowed(@round.row(), @round.erasures, erased) {
+      lost_tiles(@threads, erased).count_ones() <= count
+    }
+  }
+    and any erased: Tiles {
+      is_allowed(@round.row(), @round.erasures, erased)
+        and lost_tiles(@threads, erased).count_ones() == count
+    }
+}
+
 pub fn Design.most_lost(self) -> Int {
+  claim @loses_at_worst(result)
+
   (opponent.largest_loss(@round.row(), @threads, @round.erasures) else 0).count_ones()
 }
 

@@ -8,6 +8,7 @@ import ./picture
 import ./postmortem
 import ./repair { Repair, Rival }
 import ./tiles { Tile, Tiles, are_lettered, has, is_within, letter, members }
+import ./weakness { is_allowed }
 import ./words { say }
 
 pub type Game {
@@ -22,10 +23,23 @@ pub type Game {
   claim @level < @levels.size and @design.round == @levels[@level].round
 
   // Threads can't be retied during a repair.
-  claim if @repair is some(repair) { @design.faces(repair.start) }
+  claim if @repair is some(repair) { is_fair(@design, repair) }
+
+// A friend may make any erasure that the round allows, and the opponent makes the worst.
+spec fn is_fair(design: Design, repair: Repair) -> Bool {
+  design.allows(repair.start) and if repair.rival is :opponent { design.faces(repair.start) }
+}
 
 spec fn has_moved_on(before: Game, after: Game) -> Bool {
   after.level != before.level or after.is_over != before.is_over
+}
+
+// A repair has just begun, with the same threads.
+spec fn has_started(before: Game, after: Game, rival: Rival) -> Bool {
+  after.design == before.design
+    and after.repair is some(repair)
+    and repair.rival == rival
+    and repair.evidence.hidden == repair.erased
 }
 
 // The tile is restored unless it's unrecoverable, and it's a slip if the light is the wrong one.
@@ -44,7 +58,7 @@ spec fn is_untouched(before: Repair, after: Repair, tile: Int) -> Bool {
 // `lit` and `dark` answer for just the tiles that they name, if those are all erased. Nothing else
 // restores a tile or counts as a slip.
 spec fn is_played(before: Repair, after: Repair, action: Repairing) -> Bool {
-  identical(after.start, before.start) and every tile in 0..32 {
+  identical(after.start, before.start) and after.rival == before.rival and every tile in 0..32 {
     if action is :mark(named, is_lit)
         and is_within(named, before.evidence.hidden)
         and has(named, tile) {
@@ -96,6 +110,28 @@ pub fn Game.respond(edit self, line: Str) -> Text {
 
   // A tip costs nothing, and changes no threads or lights.
   claim if gets_tip { identical(self, Game { ..old self, has_had_tip: true }) }
+
+  // A friend erases just the tiles named. If the round doesn't allow that, nothing changes.
+  claim every named: Tiles {
+    if old @repair is none and command.parse(line) returns :tying(:erase(named)) {
+      if is_allowed(@design.round.row(), @design.round.erasures, named) {
+        has_started(old self, self, :friend) and @repair?.erased == named
+      } else {
+        identical(self, old self)
+      }
+    }
+  }
+
+  claim if old @repair is none and command.parse(line) returns :tying(:go) {
+    has_started(old self, self, :opponent)
+  }
+
+  claim if command.parse(line) returns :tying(:odds) { identical(self, old self) }
+
+  // Beating a friend never gets the player past a round, however strong their threads are.
+  claim if has_moved_on(old self, self) {
+    (old @repair)?.rival == :opponent or command.parse(line) returns :general(:skip | :quit)
+  }
 
   // No line can hang or crash the game. The opponent's searches recurse, a level for each tile.
   claim never panics except ["deep recursion"]
@@ -175,6 +211,8 @@ fn Game.next_tip(edit self) -> Text {
 fn Game.draw_lights(edit self) -> Tiles { u32.wrap(@lights.next()) & @design.round.row() }
 
 fn Game.start_repair(edit self, rival: Rival, evidence: Evidence) -> Text {
+  proved require @design.allows(evidence) and if rival is :opponent { @design.faces(evidence) }
+
   @repair = Repair(rival, evidence)
   words.erasure(rival, evidence)
     + @scene()
@@ -183,8 +221,8 @@ fn Game.start_repair(edit self, rival: Rival, evidence: Evidence) -> Text {
 
 fn Game.run_repairing(edit self, take repair: Repair, action: Repairing) -> Text {
   proved require if action is :mark(named, _) { are_lettered(named) }
-  proved require @design.faces(repair.start)
-  claim if has_moved_on(old self, self) { (old @design).survives() }
+  proved require is_fair(@design, repair)
+  claim if has_moved_on(old self, self) { (old @design).survives() and repair.rival is :opponent }
 
   // The repair ends at `done` or with its last tile, and otherwise carries over to the next line.
   claim before Game.finish(_, ended) {
@@ -273,20 +311,25 @@ fn hint(edit repair: Repair) -> Text {
 
 // Unless they beat the opponent, the player keeps their threads, and the next try has new lights.
 fn Game.finish(edit self, repair: Repair) -> Text {
-  proved require @design.faces(repair.start)
-  claim (Game.win called) == repair.is_won()
-  claim if not old @is_over { has_moved_on(old self, self) == repair.is_won() }
-  claim if has_moved_on(old self, self) { (old @design).survives() }
-  claim @repair is none and (repair.is_won() or @design == old @design)
+  proved require is_fair(@design, repair)
+  spec wins_round = repair.is_won() and repair.rival is :opponent
+  claim (Game.win called) == wins_round
+  claim if not old @is_over { has_moved_on(old self, self) == wins_round }
+  claim if has_moved_on(old self, self) { (old @design).survives() and repair.rival is :opponent }
+  claim @repair is none and (wins_round or @design == old @design)
 
   // Every defeat gets a report, and it's of this repair.
   claim repair.is_won() or postmortem.of_defeat called
   claim before postmortem.of_defeat(reported) { identical(reported, repair) }
+  claim wins_round or postmortem.postscript(old @design, repair) called
 
   // Threads with a weakness that loses tiles are never called strong enough.
   claim if postmortem.declare_strong called { (old @design).survives() }
 
-  proof one_attack_tests_them_all(@design, repair.start)
+  prove if repair.rival is :opponent { repair.start.is_decisive() == @design.survives() } by {
+    one_attack_tests_them_all(@design, repair.start)
+  }
+
   @repair = none
   if repair.is_won() and repair.rival is :opponent { return @win() }
 

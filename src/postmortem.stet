@@ -1,11 +1,11 @@
 // Shows the weakness behind a defeat. This is the only place where a tile is called unrecoverable.
 import ./design { Design }
-import ./evidence { Evidence, fits_differ_blindly }
+import ./evidence { Evidence, disputed_tiles_are_lost, fits_differ_blindly }
 import ./picture
 import ./repair { Repair }
 import ./solver { Deduction, Twins, is_explained }
 import ./tiles { Tiles, are_lettered, has, is_single }
-import ./weakness { is_blind, is_stall }
+import ./weakness { is_blind, is_stall, lost_tiles }
 import ./words { say, tile_list }
 
 pub fn of_defeat(repair: Repair) -> Text {
@@ -57,7 +57,13 @@ pub fn of_defeat(repair: Repair) -> Text {
 
 // Compares a repair's erasure with the others that the round allows.
 pub fn postscript(design: Design, repair: Repair) -> Text {
-  lost = disputed(solver.all_twins(repair.evidence))
+  proved require design.allows(repair.start)
+  claim (words.rating called) == (repair.rival is :friend)
+  claim before words.rating(taken, most) {
+    taken == lost_tiles(design.threads, repair.erased).count_ones() and design.loses_at_worst(most)
+  }
+
+  lost = taken_for_good(repair)
   match repair.rival {
     :friend => words.rating(lost.count_ones(), design.most_lost())
     :opponent => {
@@ -139,6 +145,22 @@ fn why_unnoticed(spot: Tiles) -> Text {
   }
 
   "each check holds an even number of {names}, so flipping them all changes none."
+}
+
+fn taken_for_good(repair: Repair) -> Tiles {
+  claim result == lost_tiles(repair.start.threads(), repair.erased)
+
+  taken = disputed(solver.all_twins(repair.evidence))
+  spec lost = lost_tiles(repair.start.threads(), repair.erased)
+  prove every tile in 0..32 { has(taken, tile) == has(lost, tile) } by {
+    prove has(taken, tile) == repair.evidence.disputes(tile)
+    prove repair.evidence.disputes(tile) == repair.start.disputes(tile)
+    disputed_tiles_are_lost(repair.start, tile)
+  }
+
+  proof tiles.within_tile_by_tile(taken, lost)
+  proof tiles.within_tile_by_tile(lost, taken)
+  taken
 }
 
 fn disputed(twins: [Twins]) -> Tiles {

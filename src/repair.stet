@@ -25,7 +25,7 @@ pub type Repair {
 
   // Play reveals nothing: the boards that fit are always those that fitted at the start.
   claim every board: Tiles { @evidence.fits(board) == @start.fits(board) }
-  claim every method { identical(@start, old @start) }
+  claim every method { identical(@start, old @start) and @rival == old @rival }
 
   // Only an answer can restore a tile, and nothing forgives a slip.
   claim every method except [answer] {
@@ -48,6 +48,7 @@ pub fn Repair.new(rival: Rival, evidence: Evidence) -> Repair {
   claim identical(result.start, evidence)
     and identical(result.evidence, evidence)
     and result.slips == 0
+    and result.rival == rival
 
   Repair { rival, evidence, erased: evidence.hidden, start: proof_only(evidence) }
 }

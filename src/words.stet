@@ -98,6 +98,8 @@ pub fn rating(taken: Int, most: Int) -> Text {
 }
 
 pub fn survival(odds: Odds) -> Text {
+  proved require if odds.first_failure is some(erased) { are_lettered(erased) }
+
   // `with_noun` would put commas in a long number.
   erasures = if odds.total == 1 { "erasure" } else { "erasures" }
   tiles = odds.size.with_noun("tile", "tiles")

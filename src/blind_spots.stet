@@ -38,6 +38,11 @@ inline fn BlindSpots.push(edit self, mask: Tiles) {
 // Any blind spot would be a right answer, but the first keeps a count quick. Echelon lists them in
 // the order of their last tiles, and `sparing` keeps that order.
 pub fn BlindSpots.first(self) -> Tiles? {
+  claim if result is some(spot) { spot != 0 and is_sum_of(@all(), spot) }
+  claim if result is none { @reach == 0 }
+
+  proof weakness.masks_are_sums(@all())
+  proof weakness.union_is_within(@all(), 0)
   for mask in @masks[..@count] {
     if mask != 0 { return mask }
   }

@@ -6,7 +6,10 @@
 import ./blind_spots { BlindSpots }
 import ./echelon { Echelon }
 import ./evidence { Threads }
-import ./tiles { TileCount, Tiles, are_lettered, lowest, max_tiles }
+import ./tiles { TileCount, Tiles, are_lettered, has, is_single, is_within, lowest, max_tiles }
+import ./weakness { is_blind, is_sum_of, lost_tiles }
+
+part proofs/odds
 
 // How the threads fare against all the erasures of one size.
 pub data Odds { size: TileCount, survived: Int, total: Int, first_failure: Tiles? }
@@ -14,16 +17,64 @@ pub data Odds { size: TileCount, survived: Int, total: Int, first_failure: Tiles
 // A number for each size of erasure, from 0 tiles up.
 type Counts = [Int; max_tiles + 1]
 
+// Every mask, once each.
+spec fn all_sets() -> [Tiles] {
+  opaque
+
+  claim result.size == 1 << 32 and every at, set in result { set == at }
+
+  range_list(0, 1 << 32).map(number => u32.wrap(number))
+}
+
+// The erasure has this size, every taken tile, and otherwise only open ones.
+spec fn is_covered(taken: Tiles, open: Tiles, size: Int, erased: Tiles) -> Bool {
+  erased & ~open == taken and erased.count_ones() == size
+}
+
+spec fn erasure_count(taken: Tiles, open: Tiles, size: Int) -> Int {
+  opaque
+
+  claim 0 <= result <= 1 << 32
+
+  all_sets().count(erased => is_covered(taken, open, size, erased))
+}
+
+spec fn survived_count(threads: [Tiles], taken: Tiles, open: Tiles, size: Int) -> Int {
+  opaque
+
+  claim 0 <= result <= 1 << 32
+
+  all_sets()
+    .count(erased => is_covered(taken, open, size, erased) and lost_tiles(threads, erased) == 0)
+}
+
+pub spec fn Odds.are_exact(self, row: Tiles, threads: [Tiles]) -> Bool {
+  @survived == survived_count(threads, 0, row, @size) and @total == erasure_count(0, row, @size)
+}
+
 // The odds for each size from 1 up to the allowance, or the row's length if that's less.
 pub fn by_size(row: Tiles, threads: Threads, allowance: TileCount) -> List<Odds> {
   proved require are_lettered(row)
+  claim result.size == min(allowance, row.count_ones())
+  claim every index, odds in result { odds.size == index + 1 and odds.are_exact(row, threads) }
 
-  spots = BlindSpots.of(Echelon(threads, row).blind_spots())
+  masks = Echelon(threads, row).blind_spots()
+  spots = BlindSpots.of(masks)
+  prove every flip: Tiles {
+    is_sum_of(masks, flip) == (is_blind(threads, flip) and is_within(flip, row))
+  } by {
+    weakness.sums_are_blind(threads, row, masks, flip)
+  }
+
   var survived: Counts = [0; max_tiles + 1]
-  count_survived(spots, 0, row, allowance, edit survived)
+  count_survived(proof_only(threads), spots, 0, row, allowance, edit survived)
 
   var all = List<Odds>()
   for size in 1..min(allowance, row.count_ones()) + 1 {
+    invariant all.size == size - 1
+    invariant every index, odds in all { odds.size == index + 1 and odds.are_exact(row, threads) }
+
+    proof erasures_are_binomial(0, row, size)
     all.push(Odds {
       size,
       survived: survived[size],
@@ -37,25 +88,68 @@ pub fn by_size(row: Tiles, threads: Threads, allowance: TileCount) -> List<Odds>
 
 // Adds to the count for each size that's allowed.
 fn count_survived(
+  threads: ProofOnly<List<Tiles>>,
   spots: BlindSpots,
   taken: Tiles,
   open: Tiles,
   allowance: TileCount,
   edit counts: Counts,
 ) {
+  proved require is_search(threads, spots, taken, open)
+  proved require every size in 0..=allowance {
+    counts[size] + survived_count(threads, taken, open, size) <= 1 << 32
+  }
+
+  claim every size in 0..=allowance {
+    counts[size] == (old counts)[size] + survived_count(threads, taken, open, size)
+  }
+
+  decreases open
+
+  proof sizes_are_bounded(threads, taken, open)
   if taken.count_ones() > allowance { return }
-  spot = spots.first() else return count_all(taken, open, edit counts)
-  if spot & open == 0 { return }
+  spot = spots.first() else {
+    proof all_are_survived(threads, spots, taken, open)
+    return count_all(taken, open, allowance, edit counts)
+  }
+
+  if spot & open == 0 {
+    proof none_is_survived(threads, taken, open, spot)
+    return
+  }
 
   // A tile that's in no blind spot stays open, since deciding on it would only double the work.
   tile = lowest(spot & open)
-  count_survived(spots, taken | tile, open & ~tile, allowance, edit counts)
-  count_survived(spots.sparing(tile), taken, open & ~tile, allowance, edit counts)
+  proof tile_is_decided(taken, open, tile)
+  proof survivals_split(threads, taken, open, tile)
+  count_survived(threads, spots, taken | tile, open & ~tile, allowance, edit counts)
+  count_survived(threads, spots.sparing(tile), taken, open & ~tile, allowance, edit counts)
 }
 
-fn count_all(taken: Tiles, open: Tiles, edit counts: Counts) {
-  for more in 0..open.count_ones() + 1 {
-    counts[taken.count_ones() + more] += binomials[open.count_ones()][more]
+fn count_all(taken: Tiles, open: Tiles, allowance: TileCount, edit counts: Counts) {
+  proved require taken & open == 0 and are_lettered(open) and taken.count_ones() <= allowance
+  proved require every size in 0..=allowance {
+    counts[size] + erasure_count(taken, open, size) <= 1 << 32
+  }
+
+  claim every size in 0..=allowance {
+    counts[size] == (old counts)[size] + erasure_count(taken, open, size)
+  }
+
+  least = taken.count_ones()
+  choices = open.count_ones()
+  prove every size in 0..=allowance {
+    erasure_count(taken, open, size) == choose(choices, size - least)
+  } by {
+    erasures_are_binomial(taken, open, size)
+  }
+
+  for size in least..min(least + choices, allowance) + 1 {
+    invariant every at in 0..=allowance {
+      counts[at] == (old counts)[at] + if at < size { erasure_count(taken, open, at) } else { 0 }
+    }
+
+    counts[size] += binomials[choices][size - least]
   }
 }
 

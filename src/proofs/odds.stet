@@ -1,0 +1,161 @@
+part of odds
+
+// No tile is both taken and open, and the spots add up to just the blind spots among those tiles.
+spec fn is_search(threads: [Tiles], spots: BlindSpots, taken: Tiles, open: Tiles) -> Bool {
+  taken & open == 0 and are_lettered(open) and every flip: Tiles {
+    is_sum_of(spots.all(), flip) == (is_blind(threads, flip) and is_within(flip, taken | open))
+  }
+}
+
+// Each erasure either takes the tile or spares it.
+proof fn tile_is_decided(taken: Tiles, open: Tiles, tile: Tiles) {
+  require taken & open == 0, is_single(tile), is_within(tile, open)
+  claim (taken | tile) | (open & ~tile) == taken | open and open & ~tile < open
+  claim (taken | tile).count_ones() == taken.count_ones() + 1 by bits
+  claim (open & ~tile).count_ones() == open.count_ones() - 1 by bits
+  claim every flip: Tiles {
+    is_within(flip, taken | (open & ~tile)) == (is_within(flip, taken | open) and flip & tile == 0)
+  }
+}
+
+proof fn erasure_is_on_one_side(taken: Tiles, open: Tiles, tile: Tiles, size: Int, erased: Tiles) {
+  require taken & open == 0, is_single(tile), is_within(tile, open)
+  claim is_covered(taken | tile, open & ~tile, size, erased)
+    == (is_covered(taken, open, size, erased) and erased & tile != 0)
+  claim is_covered(taken, open & ~tile, size, erased)
+    == (is_covered(taken, open, size, erased) and erased & tile == 0)
+}
+
+proof fn counts_add(
+  sets: [Tiles],
+  whole: fn(Tiles) -> Bool,
+  left: fn(Tiles) -> Bool,
+  right: fn(Tiles) -> Bool,
+) {
+  require every set in sets { Int(whole(set)) == Int(left(set)) + Int(right(set)) }
+  claim sets.count(whole) == sets.count(left) + sets.count(right)
+
+  if sets.size > 0 { counts_add(sets[..sets.size - 1], whole, left, right) }
+}
+
+proof fn erasures_split(taken: Tiles, open: Tiles, tile: Tiles, size: Int) {
+  require taken & open == 0, is_single(tile), is_within(tile, open)
+  claim erasure_count(taken, open, size)
+    == erasure_count(taken | tile, open & ~tile, size) + erasure_count(taken, open & ~tile, size)
+
+  prove every erased in all_sets() {
+    Int(is_covered(taken, open, size, erased))
+      == Int(is_covered(taken | tile, open & ~tile, size, erased))
+        + Int(is_covered(taken, open & ~tile, size, erased))
+  } by {
+    erasure_is_on_one_side(taken, open, tile, size, erased)
+  }
+
+  counts_add(
+    all_sets(),
+    erased => is_covered(taken, open, size, erased),
+    erased => is_covered(taken | tile, open & ~tile, size, erased),
+    erased => is_covered(taken, open & ~tile, size, erased),
+  )
+}
+
+proof fn survivals_split(threads: [Tiles], taken: Tiles, open: Tiles, tile: Tiles) {
+  require taken & open == 0, is_single(tile), is_within(tile, open)
+  claim every size in 0..=max_tiles {
+    survived_count(threads, taken, open, size)
+      == survived_count(threads, taken | tile, open & ~tile, size)
+        + survived_count(threads, taken, open & ~tile, size)
+  } by {
+    prove every erased in all_sets() {
+      Int(is_covered(taken, open, size, erased))
+        == Int(is_covered(taken | tile, open & ~tile, size, erased))
+          + Int(is_covered(taken, open & ~tile, size, erased))
+    } by {
+      erasure_is_on_one_side(taken, open, tile, size, erased)
+    }
+
+    counts_add(
+      all_sets(),
+      erased => is_covered(taken, open, size, erased) and lost_tiles(threads, erased) == 0,
+      erased => is_covered(taken | tile, open & ~tile, size, erased)
+        and lost_tiles(threads, erased) == 0,
+      erased => is_covered(taken, open & ~tile, size, erased) and lost_tiles(threads, erased) == 0,
+    )
+  }
+}
+
+proof fn sizes_are_bounded(threads: [Tiles], taken: Tiles, open: Tiles) {
+  claim every size in 0..taken.count_ones() { survived_count(threads, taken, open, size) == 0 } by {
+    prove every erased in all_sets() { not is_covered(taken, open, size, erased) } by {
+      tiles.parts_are_smaller(taken, erased)
+    }
+  }
+}
+
+proof fn nothing_is_lost(threads: [Tiles], spots: BlindSpots, taken: Tiles, open: Tiles) {
+  require is_search(threads, spots, taken, open), spots.reach == 0
+  claim every erased: Tiles {
+    if erased & ~open == taken { lost_tiles(threads, erased) == 0 }
+  } by {
+    prove every flip: Tiles {
+      if is_blind(threads, flip) and is_within(flip, erased) { flip == 0 }
+    } by {
+      weakness.sums_are_in_union(spots.all(), flip)
+    }
+
+    tiles.within_tile_by_tile(lost_tiles(threads, erased), 0)
+  }
+}
+
+proof fn all_are_survived(threads: [Tiles], spots: BlindSpots, taken: Tiles, open: Tiles) {
+  require is_search(threads, spots, taken, open), spots.reach == 0
+  claim every size in 0..=max_tiles {
+    survived_count(threads, taken, open, size) == erasure_count(taken, open, size)
+  }
+
+  nothing_is_lost(threads, spots, taken, open)
+}
+
+proof fn something_is_lost(threads: [Tiles], erased: Tiles, spot: Tiles) {
+  require spot != 0, is_blind(threads, spot), is_within(spot, erased)
+  claim lost_tiles(threads, erased) != 0
+
+  weakness.losses_need_nothing_else(threads, erased)
+}
+
+proof fn none_is_survived(threads: [Tiles], taken: Tiles, open: Tiles, spot: Tiles) {
+  require spot != 0, is_blind(threads, spot), is_within(spot, taken)
+  claim every size in 0..=max_tiles { survived_count(threads, taken, open, size) == 0 }
+
+  prove every erased: Tiles {
+    if erased & ~open == taken { lost_tiles(threads, erased) != 0 }
+  } by {
+    something_is_lost(threads, erased, spot)
+  }
+}
+
+spec fn choose(n: Int, k: Int) -> Int {
+  if 0 <= k <= n <= max_tiles { binomials[n][k] } else { 0 }
+}
+
+proof fn pascals_rule(n: Int, k: Int) {
+  require 0 <= n <= max_tiles
+  claim choose(n, k) == if n == 0 { Int(k == 0) } else { choose(n - 1, k - 1) + choose(n - 1, k) }
+}
+
+proof fn erasures_are_binomial(taken: Tiles, open: Tiles, size: Int) {
+  require taken & open == 0, are_lettered(open)
+  claim erasure_count(taken, open, size) == choose(open.count_ones(), size - taken.count_ones())
+  decreases open
+
+  pascals_rule(open.count_ones(), size - taken.count_ones())
+  if open == 0 {
+    count_differs_at(all_sets(), taken, erased => is_covered(taken, open, size, erased), _ => false)
+  } else {
+    tile = lowest(open)
+    tile_is_decided(taken, open, tile)
+    erasures_split(taken, open, tile, size)
+    erasures_are_binomial(taken | tile, open & ~tile, size)
+    erasures_are_binomial(taken, open & ~tile, size)
+  }
+}

@@ -6,8 +6,8 @@
 import ./blind_spots { BlindSpots }
 import ./echelon { Echelon }
 import ./evidence { Threads }
-import ./tiles { TileCount, Tiles, are_lettered, has, is_single, is_within, lowest, max_tiles }
-import ./weakness { is_blind, is_sum_of, lost_tiles }
+import ./tiles { TileCount, Tiles, are_lettered, is_single, is_within, lowest, max_tiles }
+import ./weakness { is_allowed, is_blind, is_sum_of, lost_tiles }
 
 part proofs/odds
 
@@ -48,8 +48,29 @@ spec fn survived_count(threads: [Tiles], taken: Tiles, open: Tiles, size: Int) -
     .count(erased => is_covered(taken, open, size, erased) and lost_tiles(threads, erased) == 0)
 }
 
+// The answer is the first erasure that fails, or none if none does. Of two with the same size, the
+// first in the dictionary has the lowest tile that they don't share.
+spec fn is_first_failure(
+  threads: [Tiles],
+  taken: Tiles,
+  open: Tiles,
+  size: Int,
+  answer: Tiles?,
+) -> Bool {
+  (if answer is some(first) {
+    is_covered(taken, open, size, first) and lost_tiles(threads, first) != 0
+  })
+    and every other: Tiles {
+      if is_covered(taken, open, size, other) and lost_tiles(threads, other) != 0 {
+        answer is some(first) and is_within(lowest(first ^ other), first)
+      }
+    }
+}
+
 pub spec fn Odds.are_exact(self, row: Tiles, threads: [Tiles]) -> Bool {
-  @survived == survived_count(threads, 0, row, @size) and @total == erasure_count(0, row, @size)
+  @survived == survived_count(threads, 0, row, @size)
+    and @total == erasure_count(0, row, @size)
+    and is_first_failure(threads, 0, row, @size, @first_failure)
 }
 
 // The odds for each size from 1 up to the allowance, or the row's length if that's less.
@@ -79,7 +100,7 @@ pub fn by_size(row: Tiles, threads: Threads, allowance: TileCount) -> List<Odds>
       size,
       survived: survived[size],
       total: binomials[row.count_ones()][size],
-      first_failure: first_failure(spots, 0, row, size),
+      first_failure: first_failure(proof_only(threads), spots, 0, row, size),
     })
   }
 
@@ -154,7 +175,19 @@ fn count_all(taken: Tiles, open: Tiles, allowance: TileCount, edit counts: Count
 }
 
 // Taking the lowest open tile before sparing it tries the erasures in dictionary order.
-fn first_failure(spots: BlindSpots, taken: Tiles, open: Tiles, size: TileCount) -> Tiles? {
+fn first_failure(
+  threads: ProofOnly<List<Tiles>>,
+  spots: BlindSpots,
+  taken: Tiles,
+  open: Tiles,
+  size: TileCount,
+) -> Tiles? {
+  proved require is_search(threads, spots, taken, open)
+  claim is_first_failure(threads, taken, open, size, result)
+  decreases open
+
+  proof sizes_are_between(taken, open, size)
+  proof reach_tells_of_losses(threads, spots, taken, open)
   if spots.reach == 0 or not (taken.count_ones() <= size <= (taken | open).count_ones()) {
     return none
   }
@@ -162,8 +195,10 @@ fn first_failure(spots: BlindSpots, taken: Tiles, open: Tiles, size: TileCount) 
   if open == 0 { return taken }
 
   tile = lowest(open)
-  first_failure(spots, taken | tile, open & ~tile, size)
-    else first_failure(spots.sparing(tile), taken, open & ~tile, size)
+  proof tile_is_decided(taken, open, tile)
+  proof taking_comes_first(taken, open, size)
+  first_failure(threads, spots, taken | tile, open & ~tile, size)
+    else first_failure(threads, spots.sparing(tile), taken, open & ~tile, size)
 }
 
 // There are `binomials[n][k]` ways to choose k of n tiles.

@@ -159,3 +159,45 @@ proof fn erasures_are_binomial(taken: Tiles, open: Tiles, size: Int) {
     erasures_are_binomial(taken, open & ~tile, size)
   }
 }
+
+proof fn sizes_are_between(taken: Tiles, open: Tiles, size: Int) {
+  claim every erased: Tiles {
+    if is_covered(taken, open, size, erased) {
+      taken.count_ones() <= size <= (taken | open).count_ones()
+    }
+  } by {
+    tiles.parts_are_smaller(taken, erased)
+    tiles.parts_are_smaller(erased, taken | open)
+  }
+}
+
+proof fn reach_tells_of_losses(threads: [Tiles], spots: BlindSpots, taken: Tiles, open: Tiles) {
+  require is_search(threads, spots, taken, open)
+  claim if spots.reach != 0 { lost_tiles(threads, taken | open) != 0 }
+  claim every erased: Tiles {
+    if spots.reach == 0 and erased & ~open == taken { lost_tiles(threads, erased) == 0 }
+  }
+
+  if spots.reach == 0 { nothing_is_lost(threads, spots, taken, open) }
+  if spots.first() is some(spot) { something_is_lost(threads, taken | open, spot) }
+}
+
+proof fn taking_comes_first(taken: Tiles, open: Tiles, size: Int) {
+  require taken & open == 0, open != 0
+
+  spec tile = lowest(open)
+  claim every erased: Tiles {
+    is_covered(taken, open, size, erased)
+      == (is_covered(taken | tile, open & ~tile, size, erased)
+        or is_covered(taken, open & ~tile, size, erased))
+  } by {
+    erasure_is_on_one_side(taken, open, tile, size, erased)
+  }
+
+  claim every taking: Tiles, sparing: Tiles {
+    if is_covered(taken | tile, open & ~tile, size, taking)
+        and is_covered(taken, open & ~tile, size, sparing) {
+      is_within(lowest(taking ^ sparing), taking)
+    }
+  }
+}

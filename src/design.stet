@@ -1,6 +1,9 @@
 // The first half of a round, in which the player spends thread on checks.
 import cli
-import ./evidence { Evidence, Threads, disputed_tiles_are_lost, have_same_checks, observe }
+import ./evidence {
+  Evidence, Threads, decisive_unless_tiles_are_lost, disputed_tiles_are_lost, have_same_checks,
+  observe,
+}
 import ./odds { Odds }
 import ./opponent
 import ./tiles { TileCount, Tiles, are_lettered, is_within, max_tiles, row_of }
@@ -152,12 +155,38 @@ pub spec fn Design.loses_at_worst(self, count: Int) -> Bool {
 }
 
 pub fn Design.most_lost(self) -> Int {
-  claim @loses_at_worst(result)
+  claim @loses_at_worst(result) and (result == 0) == @survives()
 
+  proof surviving_is_losing_nothing(self)
   (opponent.largest_loss(@round.row(), @threads, @round.erasures) else 0).count_ones()
 }
 
-pub fn Design.odds(self) -> List<Odds> { odds.by_size(@round.row(), @threads, @round.erasures) }
+pub fn Design.odds(self) -> List<Odds> {
+  claim result.size == min(@round.erasures, @round.tiles)
+  claim every index, line in result {
+    line.size == index + 1 and line.are_exact(@round.row(), @threads)
+  }
+
+  claim every line in result {
+    if line.first_failure is some(erased) { are_lettered(erased) }
+  }
+
+  // The odds never give false hope or a false alarm, and nor does their last line alone.
+  claim @survives() == every line in result { line.survived == line.total }
+  claim if result.last() is some(last) { @survives() == (last.survived == last.total) }
+
+  lines = odds.by_size(@round.row(), @threads, @round.erasures)
+  prove @round.row().count_ones() == @round.tiles
+  proof surviving_is_losing_nothing(self)
+  proof odds.last_line_tells_all(@round.row(), @threads, @round.erasures, lines[lines.size - 1])
+  prove every line in lines {
+    (line.survived == line.total) == (line.first_failure is none)
+  } by {
+    odds.shortfalls_have_a_failure(@round.row(), @threads, line)
+  }
+
+  lines
+}
 
 // The player can work out the whole board just when their checks survive every allowed erasure.
 pub proof fn one_attack_tests_them_all(design: Design, evidence: Evidence) {
@@ -188,6 +217,19 @@ pub proof fn one_attack_tests_them_all(design: Design, evidence: Evidence) {
       weakness.losses_need_nothing_else(design.threads, erased)
     }
   }
+}
+
+proof fn surviving_is_losing_nothing(design: Design) {
+  claim design.survives() == every erased: Tiles {
+    if is_allowed(design.round.row(), design.round.erasures, erased) {
+      lost_tiles(design.threads, erased) == 0
+    }
+  }
+
+  evidence = design.attack(0)
+  one_attack_tests_them_all(design, evidence)
+  decisive_unless_tiles_are_lost(evidence)
+  prove design.survives() == (lost_tiles(design.threads, evidence.hidden) == 0)
 }
 
 proof fn slides_stay_on_the_row(pattern: Tiles, step: Int, count: TileCount) {

@@ -1,7 +1,7 @@
 // What the player can see after an erasure. The erased lights aren't kept, here or anywhere else,
 // so nothing that's worked out from Evidence can depend on them.
 import ./tiles { Tile, Tiles, bit, has, is_odd, is_within, longest_row, max_tiles }
-import ./weakness { is_blind, is_lost }
+import ./weakness { is_blind, is_lost, lost_tiles }
 
 // The tiles that each check is tied to. More checks than tiles could tell nothing more.
 pub type Threads = List<Tiles> where it.size <= max_tiles
@@ -152,6 +152,18 @@ pub proof fn disputed_tiles_are_lost(evidence: Evidence, tile: Int) {
     prove a ^ (a ^ flip) == flip
     fits_differ_blindly(evidence, a, a ^ flip)
   }
+}
+
+pub proof fn decisive_unless_tiles_are_lost(evidence: Evidence) {
+  claim evidence.is_decisive() == (lost_tiles(evidence.threads(), evidence.hidden) == 0)
+
+  lost = lost_tiles(evidence.threads(), evidence.hidden)
+  doubts_have_a_tile(evidence)
+  prove every tile in 0..32 { evidence.disputes(tile) == has(lost, tile) } by {
+    disputed_tiles_are_lost(evidence, tile)
+  }
+
+  if lost != 0 { prove evidence.disputes(lost.trailing_zeros()) }
 }
 
 // Makes an erased tile visible again.

@@ -126,6 +126,7 @@ pub fn Game.respond(edit self, line: Str) -> Text {
     has_started(old self, self, :opponent)
   }
 
+  // Asking for the odds changes nothing.
   claim if command.parse(line) returns :tying(:odds) { identical(self, old self) }
 
   // Beating a friend never gets the player past a round, however strong their threads are.

@@ -63,6 +63,15 @@ pub fn postscript(design: Design, repair: Repair) -> Text {
     taken == lost_tiles(design.threads, repair.erased).count_ones() and design.loses_at_worst(most)
   }
 
+  // Only the opponent's report has the last line of the odds, and only if it took tiles for good.
+  claim (words.survival called)
+    == (repair.rival is :opponent and lost_tiles(design.threads, repair.erased) != 0)
+  claim before words.survival(odds) {
+    odds.size == min(design.round.erasures, design.round.tiles)
+      and odds.are_exact(design.round.row(), design.threads)
+  }
+
+  prove identical(repair.start.threads(), design.threads)
   lost = taken_for_good(repair)
   match repair.rival {
     :friend => words.rating(lost.count_ones(), design.most_lost())

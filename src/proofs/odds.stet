@@ -201,3 +201,68 @@ proof fn taking_comes_first(taken: Tiles, open: Tiles, size: Int) {
     }
   }
 }
+
+pub proof fn shortfalls_have_a_failure(row: Tiles, threads: [Tiles], odds: Odds) {
+  require odds.are_exact(row, threads)
+  claim (odds.survived == odds.total) == (odds.first_failure is none)
+
+  counts_add(
+    all_sets(),
+    erased => is_covered(0, row, odds.size, erased),
+    erased => is_covered(0, row, odds.size, erased) and lost_tiles(threads, erased) == 0,
+    erased => is_covered(0, row, odds.size, erased) and lost_tiles(threads, erased) != 0,
+  )
+  count_range(
+    all_sets(),
+    erased => is_covered(0, row, odds.size, erased) and lost_tiles(threads, erased) != 0,
+  )
+  if odds.first_failure is some(first) { prove all_sets()[first] == first }
+}
+
+pub proof fn last_line_tells_all(row: Tiles, threads: [Tiles], allowance: Int, last: Odds) {
+  require last.are_exact(row, threads), last.size == min(allowance, row.count_ones())
+  claim every erased: Tiles {
+    if is_allowed(row, allowance, erased) and lost_tiles(threads, erased) != 0 {
+      last.first_failure is not none
+    }
+  } by {
+    tiles.parts_are_smaller(erased, row)
+    failures_grow(row, threads, erased, last)
+  }
+}
+
+// An erasure that fails still does with one more tile, and so on up to any size that fits the row.
+proof fn failures_grow(row: Tiles, threads: [Tiles], erased: Tiles, odds: Odds) {
+  require odds.are_exact(row, threads), odds.size <= row.count_ones()
+  require is_allowed(row, odds.size, erased), lost_tiles(threads, erased) != 0
+  claim odds.first_failure is not none
+  decreases odds.size - erased.count_ones()
+
+  if erased.count_ones() < odds.size {
+    larger = erased | lowest(row & ~erased)
+    one_more_fits(row, erased)
+    losses_grow(threads, erased, larger)
+    failures_grow(row, threads, larger, odds)
+  }
+}
+
+proof fn one_more_fits(row: Tiles, erased: Tiles) {
+  require is_within(erased, row), erased != row
+
+  spec larger = erased | lowest(row & ~erased)
+  claim is_within(larger, row) and larger.count_ones() == erased.count_ones() + 1 by bits
+}
+
+proof fn losses_grow(threads: [Tiles], erased: Tiles, larger: Tiles) {
+  require is_within(erased, larger), lost_tiles(threads, erased) != 0
+  claim lost_tiles(threads, larger) != 0
+
+  prove weakness.is_lost(threads, erased, lost_tiles(threads, erased).trailing_zeros())
+  prove every spot: Tiles {
+    if spot != 0 and is_blind(threads, spot) and is_within(spot, erased) {
+      lost_tiles(threads, larger) != 0
+    }
+  } by {
+    something_is_lost(threads, larger, spot)
+  }
+}

@@ -42,7 +42,6 @@ pub fn BlindSpots.first(self) -> Tiles? {
   claim if result is none { @reach == 0 }
 
   proof weakness.masks_are_sums(@all())
-  proof weakness.union_is_within(@all(), 0)
   for mask in @masks[..@count] {
     if mask != 0 { return mask }
   }

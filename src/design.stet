@@ -176,7 +176,6 @@ pub fn Design.odds(self) -> List<Odds> {
   claim if result.last() is some(last) { @survives() == (last.survived == last.total) }
 
   lines = odds.by_size(@round.row(), @threads, @round.erasures)
-  prove @round.row().count_ones() == @round.tiles
   proof surviving_is_losing_nothing(self)
   proof odds.last_line_tells_all(@round.row(), @threads, @round.erasures, lines[lines.size - 1])
   prove every line in lines {

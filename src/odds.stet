@@ -93,6 +93,8 @@ pub fn by_size(row: Tiles, threads: Threads, allowance: TileCount) -> List<Odds>
   var all = List<Odds>()
   for size in 1..min(allowance, row.count_ones()) + 1 {
     invariant all.size == size - 1
+
+    // Each smaller size has its line, in order.
     invariant every index, odds in all { odds.size == index + 1 and odds.are_exact(row, threads) }
 
     proof erasures_are_binomial(0, row, size)
@@ -127,7 +129,6 @@ fn count_survived(
 
   decreases open
 
-  proof sizes_are_bounded(threads, taken, open)
   if taken.count_ones() > allowance { return }
   spot = spots.first() else {
     proof all_are_survived(threads, spots, taken, open)

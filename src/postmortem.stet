@@ -71,7 +71,6 @@ pub fn postscript(design: Design, repair: Repair) -> Text {
       and odds.are_exact(design.round.row(), design.threads)
   }
 
-  prove identical(repair.start.threads(), design.threads)
   lost = taken_for_good(repair)
   match repair.rival {
     :friend => words.rating(lost.count_ones(), design.most_lost())
@@ -167,8 +166,6 @@ fn taken_for_good(repair: Repair) -> Tiles {
     disputed_tiles_are_lost(repair.start, tile)
   }
 
-  proof tiles.within_tile_by_tile(taken, lost)
-  proof tiles.within_tile_by_tile(lost, taken)
   taken
 }
 

@@ -24,6 +24,8 @@ proof fn some_tile_is_free(echelon: Echelon) {
     // Every sum misses a blind spot, but a flip of pivots alone would be noticed by one.
     prove all_miss(echelon.sums, flip)
     spec tile = flip.trailing_zeros()
+
+    // That would be the sum of its lowest tile.
     prove not is_odd(echelon.sums[tile].unknowns & flip)
     lone_pivots_are_noticed(echelon.sums[tile].unknowns, echelon.pivots, flip)
   }

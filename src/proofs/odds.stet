@@ -50,13 +50,6 @@ proof fn erasures_split(taken: Tiles, open: Tiles, tile: Tiles, size: Int) {
   } by {
     erasure_is_on_one_side(taken, open, tile, size, erased)
   }
-
-  counts_add(
-    all_sets(),
-    erased => is_covered(taken, open, size, erased),
-    erased => is_covered(taken | tile, open & ~tile, size, erased),
-    erased => is_covered(taken, open & ~tile, size, erased),
-  )
 }
 
 proof fn survivals_split(threads: [Tiles], taken: Tiles, open: Tiles, tile: Tiles) {
@@ -72,22 +65,6 @@ proof fn survivals_split(threads: [Tiles], taken: Tiles, open: Tiles, tile: Tile
           + Int(is_covered(taken, open & ~tile, size, erased))
     } by {
       erasure_is_on_one_side(taken, open, tile, size, erased)
-    }
-
-    counts_add(
-      all_sets(),
-      erased => is_covered(taken, open, size, erased) and lost_tiles(threads, erased) == 0,
-      erased => is_covered(taken | tile, open & ~tile, size, erased)
-        and lost_tiles(threads, erased) == 0,
-      erased => is_covered(taken, open & ~tile, size, erased) and lost_tiles(threads, erased) == 0,
-    )
-  }
-}
-
-proof fn sizes_are_bounded(threads: [Tiles], taken: Tiles, open: Tiles) {
-  claim every size in 0..taken.count_ones() { survived_count(threads, taken, open, size) == 0 } by {
-    prove every erased in all_sets() { not is_covered(taken, open, size, erased) } by {
-      tiles.parts_are_smaller(taken, erased)
     }
   }
 }
@@ -165,9 +142,6 @@ proof fn sizes_are_between(taken: Tiles, open: Tiles, size: Int) {
     if is_covered(taken, open, size, erased) {
       taken.count_ones() <= size <= (taken | open).count_ones()
     }
-  } by {
-    tiles.parts_are_smaller(taken, erased)
-    tiles.parts_are_smaller(erased, taken | open)
   }
 }
 
@@ -226,7 +200,6 @@ pub proof fn last_line_tells_all(row: Tiles, threads: [Tiles], allowance: Int, l
       last.first_failure is not none
     }
   } by {
-    tiles.parts_are_smaller(erased, row)
     failures_grow(row, threads, erased, last)
   }
 }
@@ -257,7 +230,6 @@ proof fn losses_grow(threads: [Tiles], erased: Tiles, larger: Tiles) {
   require is_within(erased, larger), lost_tiles(threads, erased) != 0
   claim lost_tiles(threads, larger) != 0
 
-  prove weakness.is_lost(threads, erased, lost_tiles(threads, erased).trailing_zeros())
   prove every spot: Tiles {
     if spot != 0 and is_blind(threads, spot) and is_within(spot, erased) {
       lost_tiles(threads, larger) != 0

@@ -134,7 +134,7 @@ pub fn Game.respond(edit self, line: Str) -> Text {
     (old @repair)?.rival == :opponent or command.parse(line) returns :general(:skip | :quit)
   }
 
-  // No line can hang or crash the game. The opponent's searches recurse, a level for each tile.
+  // No line can hang or crash the game. The searches recurse, a level for each tile.
   claim never panics except ["deep recursion"]
   claim terminates
 

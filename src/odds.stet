@@ -148,6 +148,7 @@ fn count_survived(
   count_survived(threads, spots.sparing(tile), taken, open & ~tile, allowance, edit counts)
 }
 
+// Counts every erasure as survived, without visiting each.
 fn count_all(taken: Tiles, open: Tiles, allowance: TileCount, edit counts: Counts) {
   proved require taken & open == 0 and are_lettered(open) and taken.count_ones() <= allowance
   proved require every size in 0..=allowance {

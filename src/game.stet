@@ -171,6 +171,7 @@ fn Game.run_tying(edit self, action: Tying) -> Text {
   proved require @repair is none
   proved require if action is :tie(named) | :slide(named) | :erase(named) { are_lettered(named) }
   claim not has_moved_on(old self, self)
+  claim @has_had_tip == (old @has_had_tip or action is :tip)
 
   match action {
     :tie(thread) => @design.tie([thread]) catch reason { return words.refusal(@design, reason) }

@@ -1,7 +1,10 @@
 # Notes
 
 ## Open questions
-None.
+- Should a replay win the round with threads that another erasure would beat? The ticket for `again`
+  says that a replay uses my threads as they stand and can win the round. So I could retie them to
+  cover just the tiles that I know will go, which breaks rule 7. We kept the rule: such a replay
+  wins only the repair.
 
 ## Rules that must always hold
 1. The opponent never erases more tiles than the round allows.
@@ -25,11 +28,17 @@ None.
     no tile for good.
 15. Whatever my friend erases, every hint follows from what I can see, and the tiles called
     unrecoverable are just those that two fitting boards disagree about.
+16. A replay has just the lights and the erased tiles of the repair before it.
+17. Typing `again` changes neither my threads nor the lights that later tries get.
 
 ## Other rules
 - A row has at most 26 tiles, since each is named by a letter, and at most 26 checks.
 - Only tiles are erased, never checks. The opponent doesn't look at the lights, so the same threads
-  always meet the same erasure. Each try has new lights, which aren't shown before the erasure.
+  always meet the same erasure at `go`. Each `go` or `erase` has new lights, which aren't shown
+  before the erasure.
+- A replay against the opponent may miss a weakness in threads that were retied. Win or lose, its
+  report then ends with the last line of the odds, which names an erasure that beats them (rule 4).
+  They're never called "strong enough", except "for that erasure".
 - A stall, which leaves no check with just one unknown, isn't a defeat, since checks may be mixed.
   A player who loses a repair that began with a stall, and lost no tile for good, is told of it.
 - The opponent takes as many tiles for good as the round allows, and erases nothing else. If it can

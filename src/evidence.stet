@@ -1,5 +1,5 @@
-// What the player can see after an erasure. The erased lights aren't kept, here or anywhere else,
-// so nothing that's worked out from Evidence can depend on them.
+// What the player can see after an erasure. The erased lights aren't kept here, so nothing that's
+// worked out from Evidence can depend on them.
 import ./tiles { Tile, Tiles, bit, has, is_odd, is_within, longest_row, max_tiles }
 import ./weakness { is_blind, is_lost, lost_tiles }
 

@@ -11,12 +11,17 @@ import ./tiles { Tile, Tiles, are_lettered, has, is_within, letter, members }
 import ./weakness { is_allowed }
 import ./words { say }
 
+// All that it takes to start a repair afresh. The board is the set of lit tiles, erased or not, so
+// it's kept out of the Repair, where a hint could read it.
+data Puzzle { rival: Rival, board: Tiles, erased: Tiles }
+
 pub type Game {
   levels: List<Level>,
   level: Size,
   design: Design,
-  repair: Repair? = none,     // There's none while the player is tying.
-  has_had_tip: Bool = false,  // on this level
+  repair: Repair? = none,       // There's none while the player is tying.
+  last_puzzle: Puzzle? = none,  // that of this level's latest repair
+  has_had_tip: Bool = false,    // on this level
   lights: random.Rng,
   pub readonly is_over: Bool = false,
 }
@@ -184,12 +189,12 @@ fn Game.run_tying(edit self, action: Tying) -> Text {
     :tip => return say(@next_tip())
     :go => {
       board = @draw_lights()
-      return @start_repair(:opponent, @design.attack(board))
+      return @start_repair(:opponent, board, @design.attack(board))
     }
     :erase(named) => {
       @design.round.check_erasure(named) catch reason { return words.refusal(@design, reason) }
       board = @draw_lights()
-      return @start_repair(:friend, @design.erase(board, named))
+      return @start_repair(:friend, board, @design.erase(board, named))
     }
     :odds => return @design.odds().map(odds => words.survival(odds)).join("")
   }
@@ -212,9 +217,10 @@ fn Game.next_tip(edit self) -> Text {
 
 fn Game.draw_lights(edit self) -> Tiles { u32.wrap(@lights.next()) & @design.round.row() }
 
-fn Game.start_repair(edit self, rival: Rival, evidence: Evidence) -> Text {
+fn Game.start_repair(edit self, rival: Rival, board: Tiles, evidence: Evidence) -> Text {
   proved require @design.allows(evidence) and if rival is :opponent { @design.faces(evidence) }
 
+  @last_puzzle = Puzzle { rival, board, erased: evidence.hidden }
   @repair = Repair(rival, evidence)
   words.erasure(rival, evidence)
     + @scene()
@@ -367,6 +373,7 @@ fn Game.next_level(edit self) -> Text {
   }
 
   @level += 1
+  @last_puzzle = none
   @has_had_tip = false
   @design = Design(@levels[@level].round)
   @introduction()

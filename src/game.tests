@@ -634,3 +634,13 @@ test "odds shows a failure just when the opponent takes a tile, and only then is
   expect report.contains("survive") == takes_tiles and ends_with_line(report, last) == takes_tiles
   expect not game.enter(["erase a", "done"]).contains("survive")
 }
+
+test "the latest repair's puzzle is kept until the level ends" {
+  var game = repairing_level_one()
+  _ = game.enter(["done", "clear", "erase ab"])
+  expect game.last_puzzle == Puzzle { rival: :opponent, board: 0b101, erased: 0b1 }
+  _ = game.respond("erase c")
+  expect game.last_puzzle?.rival == :friend and game.last_puzzle?.erased == 0b100
+  _ = game.respond("skip")
+  expect game.last_puzzle is none
+}

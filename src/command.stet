@@ -5,7 +5,18 @@ import ./tiles { Tiles, are_lettered, bit, max_tiles }
 pub type Command = general(General) | tying(Tying) | repairing(Repairing)
 
 pub type General = show | help | skip | quit
-pub type Tying = tie(Tiles) | slide(Tiles) | cut(Checks) | clear | tip | go | erase(Tiles) | odds
+
+pub type Tying =
+  | tie(Tiles)
+  | slide(Tiles)
+  | cut(Checks)
+  | clear
+  | tip
+  | go
+  | erase(Tiles)
+  | odds
+  | again
+
 pub type Repairing = mark(Tiles, is_lit: Bool) | mix(Checks) | hint | done
 
 pub table Mistake | message: Str {
@@ -50,6 +61,7 @@ table one_word(verb: Str) -> Command? {
   "tip"            => :tying(:tip)
   "go"             => :tying(:go)
   "odds"           => :tying(:odds)
+  "again"          => :tying(:again)
   "hint"           => :repairing(:hint)
   "done"           => :repairing(:done)
   else             => none

@@ -6,6 +6,7 @@ test parse {
   "go"            => :tying(:go)
   "ERASE a,a,B"   => :tying(:erase(0b11))
   "odds"          => :tying(:odds)
+  "AGAIN"         => :tying(:again)
   "lit b"         => :repairing(:mark(0b10, true))
   "dark a c"      => :repairing(:mark(0b101, false))
   "mix 3,1"       => :repairing(:mix(0b101))
@@ -35,5 +36,5 @@ test "a mistake is named" {
   expect parse(
     each("cut", "cut 0", "cut -1", "mix 27", "mix 1 1", "mix a", "cut 99999999999999999999")
   ) fails :bad_checks
-  expect parse(each("go on", "go and", "odds 2")) fails :extra_words
+  expect parse(each("go on", "go and", "odds 2", "again 2")) fails :extra_words
 }

@@ -132,7 +132,7 @@ pub fn Design.attack(self, board: Tiles) -> Evidence {
   observe(@round.row(), board, @threads, erased)
 }
 
-// Lights the tiles, and erases those that a friend named.
+// Lights the tiles, and erases those that a friend named or a replay repeats.
 pub fn Design.erase(self, board: Tiles, erased: Tiles) -> Evidence {
   proved require is_within(board, @round.row())
     and is_allowed(@round.row(), @round.erasures, erased)

@@ -1,7 +1,7 @@
 // The whole game as a value, which answers each line that the player types with text to print.
 import random
 import ./command { General, Repairing, Tying }
-import ./design { Design, one_attack_tests_them_all }
+import ./design { Design }
 import ./evidence { Checks, Evidence }
 import ./levels { Level }
 import ./picture
@@ -30,9 +30,11 @@ pub type Game {
   // Threads can't be retied during a repair.
   claim if @repair is some(repair) { is_fair(@design, repair) }
 
-// A friend may make any erasure that the round allows, and the opponent makes the worst.
+// A friend may make any erasure that the round allows. The opponent makes the worst, except in a
+// replay, since the threads may have been retied.
 spec fn is_fair(design: Design, repair: Repair) -> Bool {
-  design.allows(repair.start) and if repair.rival is :opponent { design.faces(repair.start) }
+  design.allows(repair.start)
+    and if repair.rival is :opponent and not repair.is_replay { design.faces(repair.start) }
 }
 
 spec fn has_moved_on(before: Game, after: Game) -> Bool {
@@ -189,14 +191,19 @@ fn Game.run_tying(edit self, action: Tying) -> Text {
     :tip => return say(@next_tip())
     :go => {
       board = @draw_lights()
-      return @start_repair(:opponent, board, @design.attack(board))
+      return @start_repair(board, Repair(:opponent, @design.attack(board)))
     }
     :erase(named) => {
       @design.round.check_erasure(named) catch reason { return words.refusal(@design, reason) }
       board = @draw_lights()
-      return @start_repair(:friend, board, @design.erase(board, named))
+      return @start_repair(board, Repair(:friend, @design.erase(board, named)))
     }
     :odds => return @design.odds().map(odds => words.survival(odds)).join("")
+    :again => {
+      puzzle = @last_puzzle else return say("There's no repair to replay yet.")
+      evidence = @design.erase(puzzle.board, puzzle.erased)
+      return @start_repair(puzzle.board, Repair(puzzle.rival, evidence, is_replay: true))
+    }
   }
 
   @scene()
@@ -217,12 +224,12 @@ fn Game.next_tip(edit self) -> Text {
 
 fn Game.draw_lights(edit self) -> Tiles { u32.wrap(@lights.next()) & @design.round.row() }
 
-fn Game.start_repair(edit self, rival: Rival, board: Tiles, evidence: Evidence) -> Text {
-  proved require @design.allows(evidence) and if rival is :opponent { @design.faces(evidence) }
+fn Game.start_repair(edit self, board: Tiles, repair: Repair) -> Text {
+  proved require is_fair(@design, repair)
 
-  @last_puzzle = Puzzle { rival, board, erased: evidence.hidden }
-  @repair = Repair(rival, evidence)
-  words.erasure(rival, evidence)
+  @last_puzzle = Puzzle { rival: repair.rival, board, erased: repair.erased }
+  @repair = repair
+  words.erasure(repair.rival, repair.evidence)
     + @scene()
     + say("Restore what you can with lit and dark. If you're stuck, try hint or done.")
 }
@@ -317,10 +324,10 @@ fn hint(edit repair: Repair) -> Text {
   words.hint(repair.evidence, given)
 }
 
-// Unless they beat the opponent, the player keeps their threads, and the next try has new lights.
+// Unless they win the round, the player keeps their threads for another try.
 fn Game.finish(edit self, repair: Repair) -> Text {
   proved require is_fair(@design, repair)
-  spec wins_round = repair.is_won() and repair.rival is :opponent
+  spec wins_round = repair.is_won() and repair.rival is :opponent and (old @design).survives()
   claim (Game.win called) == wins_round
   claim if not old @is_over { has_moved_on(old self, self) == wins_round }
   claim if has_moved_on(old self, self) { (old @design).survives() and repair.rival is :opponent }
@@ -334,15 +341,15 @@ fn Game.finish(edit self, repair: Repair) -> Text {
   // Threads with a weakness that loses tiles are never called strong enough.
   claim if postmortem.declare_strong called { (old @design).survives() }
 
-  prove if repair.rival is :opponent { repair.start.is_decisive() == @design.survives() } by {
-    one_attack_tests_them_all(@design, repair.start)
-  }
-
   @repair = none
-  if repair.is_won() and repair.rival is :opponent { return @win() }
+  is_held_off = postmortem.holds_off_opponent(@design, repair)
+  if repair.is_won() and is_held_off { return @win() }
 
   outcome = if repair.is_won() {
-    say("You win this one, but only beating the opponent wins the round.")
+    say(match repair.rival {
+      :friend => "You win this one, but only beating the opponent wins the round."
+      :opponent => "You win this one, but not the round, since another erasure beats your threads."
+    })
   } else {
     say("{repair.rival.title} wins this one.") + postmortem.of_defeat(repair)
   }

@@ -235,7 +235,7 @@ test "a mistyped repair changes nothing, and threads can't be retied during one"
   expect game.respond("dark ab") == "You can already see b.\n"
   expect game.respond("dark af") == "There's no tile f.\n"
   expect game.respond("mix 2") == "There's no check 2.\n"
-  expect game.respond(each("cut 1", "clear", "tie a", "go", "erase c", "erase z", "odds"))
+  expect game.respond(each("cut 1", "clear", "tie a", "go", "erase c", "erase z", "odds", "again"))
     .starts_with("Finish this repair")
   expect game.respond("lit a").contains("Patched!")
 }
@@ -307,6 +307,7 @@ fn random_line(edit rng: random.Rng, round: Round) -> Text {
     "show",
     "tip",
     "odds",
+    "again",
     "help",
   ]
   lines[rng.below(lines.size)]
@@ -526,12 +527,13 @@ test "a friend erases just the tiles named, from go's lights, and the round goes
   }
 }
 
-test "the help lists erase and odds after go" {
+test "the help lists erase, odds and again after go" {
   var game = at_level(3)
   expect game.respond("help").contains("""
       go           light the tiles, and face the opponent
       erase abd    face a friend, who erases a, b and d
       odds         count the erasures that your threads survive
+      again        replay your last repair, with the same lights and erased tiles
     While you repair:
     """)
 }
@@ -643,4 +645,79 @@ test "the latest repair's puzzle is kept until the level ends" {
   expect game.last_puzzle?.rival == :friend and game.last_puzzle?.erased == 0b100
   _ = game.respond("skip")
   expect game.last_puzzle is none
+}
+
+const nothing_to_replay = "There's no repair to replay yet.\n"
+
+test "a replay forgets a slip, and can win the round" {
+  var game = at_level(2)
+  opening = game.enter(["tie ab", "tie bc", "go"])
+  expect game.enter(["lit b", "lit a"]).contains("You slipped on b.")
+  expect game.respond("again") == opening
+  expect game.enter(["dark b", "lit a"]).contains("Patched! That's how a repetition code works")
+  expect game.level == 2 and game.respond("again") == nothing_to_replay
+}
+
+test "a replay forgets hints, and uses up no lights" {
+  var game = at_level(3)
+  opening = game.enter(["tie ade", "tie bdf", "tie cef", "go"])
+  report = game.enter(["hint", "hint", "done"])
+  var unreplayed = copy game
+  expect game.enter(["again", "hint"]) == "Look at check 2. Its only unknown is d.\n"
+  expect game.respond("done") == report
+  expect game.respond("AGAIN") == opening
+  expect game.enter(["done", "go"]) == unreplayed.respond("go")
+}
+
+test "there's nothing to replay until the level has had a repair" {
+  var game = at_level(1)
+  expect game.respond("again") == nothing_to_replay
+  expect game.enter(["erase z", "erase ab", "again"]) == nothing_to_replay
+  expect game.respond("again 2") == "That command takes nothing after it.\n"
+  expect game.enter(["tie a-e", "go", "done", "skip", "again"]) == nothing_to_replay
+}
+
+test "a friend's repair is replayed with the threads as they stand, and rated afresh" {
+  var game = at_level(3)
+  expect game.enter(["tie ab", "erase ab", "done"]).contains("Your friend took 2 tiles for good.")
+  expect game.enter(["tie bc", "again"]) == """
+    Your friend erases a and b. (● lit, ○ dark, ? erased)
+
+              a b c d e f
+       tiles  ? ? ● ○ ○ ○
+           1  ?─?          odd
+           2    ?─●        odd
+
+    Restore what you can with lit and dark. If you're stuck, try hint or done.
+
+    """
+  expect game.enter(["dark b", "lit a"]).contains("""
+    You win this one, but only beating the opponent wins the round.
+    Your friend took 0 tiles for good. The opponent would take 2.
+    """)
+  expect game.enter(["again", "done"]).contains("strong enough for that erasure.")
+}
+
+test "a custom round's repair is replayed, and a lost tile still can't be guessed" {
+  var game = Game([custom_level(Round { tiles: 4, checks: 2, knots: 6, erasures: 2 })], 0, 1)
+  opening = game.enter(["tie abc", "tie cd", "go"])
+  report = game.respond("done")
+  expect game.respond("again") == opening
+  expect game.respond("lit a").starts_with("That would be a guess.")
+  expect game.respond("done") == report
+}
+
+test "it's the latest repair that's replayed, and a refused erase isn't one" {
+  var game = at_level(2)
+  opening = game.enter(["tie ab", "tie bc", "go", "done", "erase c"])
+  expect game.enter(["lit c", "erase abc", "again"]) == opening
+  expect game.respond("dark c").contains("only beating the opponent") and game.level == 1
+}
+
+test "threads that were retied win the round in a replay only if they survive every erasure" {
+  var game = at_level(1)
+  expect game.enter(["go", "done", "tie a", "again", "lit a"])
+    .contains("\nYou win this one, but not the round, since another erasure beats your threads.\n")
+  expect game.level == 0 and game.design.threads == [0b1]
+  expect game.enter(["clear", "tie a-e", "again", "lit a"]).contains("Patched!") and game.level == 1
 }

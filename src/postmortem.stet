@@ -8,6 +8,15 @@ import ./tiles { Tiles, are_lettered, has, is_single }
 import ./weakness { is_blind, is_stall, lost_tiles }
 import ./words { say, tile_list }
 
+// Whether the repair is the opponent's, and the threads survive every erasure that the round
+// allows.
+pub fn holds_off_opponent(design: Design, repair: Repair) -> Bool {
+  if repair.rival is :friend { return false }
+
+  // Only a replay needs a search, since `go` has already made the worst erasure.
+  if repair.is_replay { design.most_lost() == 0 } else { taken_for_good(repair) == 0 }
+}
+
 pub fn of_defeat(repair: Repair) -> Text {
   // Every tile that's lost is declared, and no other.
   claim every tile in 0..32 {

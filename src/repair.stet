@@ -14,6 +14,7 @@ pub table Rival | title: Str {
 
 pub type Repair {
   pub readonly rival: Rival,
+  pub readonly is_replay: Bool,  // If so, the erasure may have been chosen for other threads.
   pub readonly evidence: Evidence,
   pub readonly erased: Tiles,
   pub readonly slips: Tiles = 0,  // the tiles that the player got wrong
@@ -25,7 +26,9 @@ pub type Repair {
 
   // Play reveals nothing: the boards that fit are always those that fitted at the start.
   claim every board: Tiles { @evidence.fits(board) == @start.fits(board) }
-  claim every method { identical(@start, old @start) and @rival == old @rival }
+  claim every method {
+    identical(@start, old @start) and @rival == old @rival and @is_replay == old @is_replay
+  }
 
   // Only an answer can restore a tile, and nothing forgives a slip.
   claim every method except [answer] {
@@ -44,13 +47,13 @@ pub spec fn is_true_hint(evidence: Evidence, step: Deduction) -> Bool {
     and (is_single(step.checks) or is_stuck(evidence.threads(), evidence.hidden))
 }
 
-pub fn Repair.new(rival: Rival, evidence: Evidence) -> Repair {
+pub fn Repair.new(rival: Rival, evidence: Evidence, is_replay: Bool = false) -> Repair {
   claim identical(result.start, evidence)
     and identical(result.evidence, evidence)
     and result.slips == 0
     and result.rival == rival
 
-  Repair { rival, evidence, erased: evidence.hidden, start: proof_only(evidence) }
+  Repair { rival, is_replay, evidence, erased: evidence.hidden, start: proof_only(evidence) }
 }
 
 // A wrong answer counts as a slip, and the tile is put right so that it misleads no later step.

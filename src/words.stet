@@ -29,6 +29,7 @@ pub const help = """
     go           light the tiles, and face the opponent
     erase abd    face a friend, who erases a, b and d
     odds         count the erasures that your threads survive
+    again        replay your last repair, with the same lights and erased tiles
   While you repair:
     lit c        say that c was lit (name several tiles if you like)
     dark c       say that c was dark

@@ -351,11 +351,11 @@ fn Game.finish(edit self, repair: Repair) -> Text {
       :opponent => "You win this one, but not the round, since another erasure beats your threads."
     })
   } else {
-    say("{repair.rival.title} wins this one.") + postmortem.of_defeat(repair)
+    say("{repair.rival.title} wins this one.") + postmortem.of_defeat(repair, is_held_off)
   }
 
   outcome
-    + postmortem.postscript(@design, repair)
+    + postmortem.postscript(@design, repair, is_held_off)
     + "\n"
     + say("Your threads are as you left them. Change them if you like, and type go.")
     + @scene()

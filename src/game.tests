@@ -721,3 +721,58 @@ test "threads that were retied win the round in a replay only if they survive ev
   expect game.level == 0 and game.design.threads == [0b1]
   expect game.enter(["clear", "tie a-e", "again", "lit a"]).contains("Patched!") and game.level == 1
 }
+
+test "a replay that misses a weakness names it, and doesn't call the threads strong enough" {
+  var game = at_level(1)
+  odds = "Your threads survive 1 of 5 erasures of 1 tile. Try erase b."
+  expect ends_with_line(game.enter(["go", "done", "tie a", "again", "lit a"]), odds)
+
+  report = game.enter(["again", each("done", "dark a")])
+  expect report.contains("strong enough for that erasure.\n") and ends_with_line(report, odds)
+  expect ends_with_line(
+    game.enter(["clear", "tie a-e", "again", "done"]),
+    "Your threads were strong enough.",
+  )
+}
+
+test "a replay has the same puzzle whatever is retied, and only survivors win by it" (seed: u64) {
+  var rng = random.new(seed), game = random_game(edit rng)
+  round = game.design.round
+  allowed = model.small_subsets(round.tiles, round.erasures)
+  is_friend = rng.chance(0.3)
+  named = allowed[1 + rng.below(allowed.size - 1)]
+
+  var lights = copy game.lights
+  board = u32.wrap(lights.next()) & round.row()
+  opening = game.respond(if is_friend { "erase {model.spelled(named)}" } else { "go" })
+  erased = model.named_tiles(model.between(opening, " erases ", "."))
+  for _ in 0..4 {
+    // This leaves hints and slips for the replay to forget, unless it happens to win.
+    _ = game.enter(["hint", "lit {model.spelled(erased)}", "done", "clear"])
+    if game.is_over { return }
+
+    threads = model.random_threads(edit rng, round.tiles)
+    game.design.tie(threads)
+    expect game.respond("again").lines().first() == opening.lines().first()
+    shown = copy (game.repair else panic("again starts a repair")).evidence
+    lookalikes = model.lookalikes(round.tiles, threads, board, erased)
+    expect shown.hidden == erased and game.design.threads == threads
+    expect model.subsets(round.tiles).filter(other => shown.fits(other)) == lookalikes
+
+    // The player remembers the lights, so every answer is right.
+    var replies = ""
+    for tile in members(erased) {
+      replies.add(game.respond("{words.shade(model.holds(board, tile))} {letter(tile)}"))
+    }
+
+    if lookalikes.size > 1 { replies.add(game.respond("done")) }
+    survives = model.unnoticed_flips(allowed, threads) == [0]
+    expect replies.contains("Patched!") == (survives and not is_friend)
+    expect replies.contains("Try erase") == (not survives and not is_friend)
+    expect game.is_over == replies.contains("Patched!") and not replies.contains("slip")
+    if game.is_over { break }
+    _ = game.respond("again")
+  }
+
+  expect game.lights.next() == lights.next()
+}

@@ -17,7 +17,8 @@ pub fn holds_off_opponent(design: Design, repair: Repair) -> Bool {
   if repair.is_replay { design.most_lost() == 0 } else { taken_for_good(repair) == 0 }
 }
 
-pub fn of_defeat(repair: Repair) -> Text {
+// `is_held_off` is the answer of `holds_off_opponent`, here and in the postscript.
+pub fn of_defeat(repair: Repair, is_held_off: Bool) -> Text {
   // Every tile that's lost is declared, and no other.
   claim every tile in 0..32 {
     if repair.evidence.disputes(tile) { declare_unrecoverable called }
@@ -40,9 +41,8 @@ pub fn of_defeat(repair: Repair) -> Text {
   claim before declare_stall(named) { named == repair.start.hidden }
 
   // The threads are cleared of blame just when they lost nothing.
-  claim (declare_strong called) == (repair.evidence.is_decisive() and repair.rival is :opponent)
-  claim (declare_strong_for_erasure called)
-    == (repair.evidence.is_decisive() and repair.rival is :friend)
+  claim (declare_strong called) == (repair.evidence.is_decisive() and is_held_off)
+  claim (declare_strong_for_erasure called) == (repair.evidence.is_decisive() and not is_held_off)
 
   prove are_lettered(repair.erased) and are_lettered(repair.slips)
   evidence = repair.evidence
@@ -55,36 +55,33 @@ pub fn of_defeat(repair: Repair) -> Text {
 
   if repair.slips != 0 { report.add(say("You slipped on {tile_list(repair.slips)}.")) }
   if twins.is_empty() {
-    report.add(match repair.rival {
-      :opponent => declare_strong()
-      :friend => declare_strong_for_erasure()
-    })
+    report.add(if is_held_off { declare_strong() } else { declare_strong_for_erasure() })
   }
 
   report
 }
 
 // Compares a repair's erasure with the others that the round allows.
-pub fn postscript(design: Design, repair: Repair) -> Text {
+pub fn postscript(design: Design, repair: Repair, is_held_off: Bool) -> Text {
   proved require design.allows(repair.start)
+  proved require is_held_off == (repair.rival is :opponent and design.survives())
   claim (words.rating called) == (repair.rival is :friend)
   claim before words.rating(taken, most) {
     taken == lost_tiles(design.threads, repair.erased).count_ones() and design.loses_at_worst(most)
   }
 
-  // Only the opponent's report has the last line of the odds, and only if it took tiles for good.
-  claim (words.survival called)
-    == (repair.rival is :opponent and lost_tiles(design.threads, repair.erased) != 0)
+  // Only the opponent's report has the last line of the odds, and only if it can take tiles for
+  // good.
+  claim (words.survival called) == (repair.rival is :opponent and not design.survives())
   claim before words.survival(odds) {
     odds.size == min(design.round.erasures, design.round.tiles)
       and odds.are_exact(design.round.row(), design.threads)
   }
 
-  lost = taken_for_good(repair)
   match repair.rival {
-    :friend => words.rating(lost.count_ones(), design.most_lost())
+    :friend => words.rating(taken_for_good(repair).count_ones(), design.most_lost())
     :opponent => {
-      if lost == 0 { return "" }
+      if is_held_off { return "" }
       all = design.odds()
       words.survival(all[all.size - 1])
     }
@@ -148,7 +145,7 @@ fn declare_missed(evidence: Evidence, missed: Tiles, step: Deduction) -> Text {
 
 fn declare_strong() -> Text { say("Your threads were strong enough.") }
 
-// A friend may have missed a weakness that the opponent would find.
+// A friend or a replay may have missed a weakness that `go` would find.
 fn declare_strong_for_erasure() -> Text { say("Your threads were strong enough for that erasure.") }
 
 // Why no check notices when all of these tiles are flipped.

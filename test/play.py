@@ -89,11 +89,11 @@ def rows(text, label):
     return [cells[::2] for cells in re.findall(rf"(?m)^ *{label}  ([●○?](?: [●○?])*)", text)]
 
 
-def restore(game, screen):
+def restore(game, screen, verdict="Patched!"):
     board = screen.only_board()
     for at in screen.erased:
         reply = game.enter(f"{'lit' if board[at] == '●' else 'dark'} {string.ascii_lowercase[at]}")
-    assert "Patched!" in reply, reply
+    assert verdict in reply, reply
     return reply
 
 
@@ -107,10 +107,14 @@ def win_every_level(seed):
     game.finish()
 
 
-def tie_on_the_longest_row(threads, allowance):
-    game = Game(f"--seed 1 custom --tiles 26 --checks 26 --knots 676 --erasures {allowance}")
+def tie(game, threads):
     for thread in threads:
         game.enter("tie " + "".join(string.ascii_lowercase[at] for at in range(26) if thread >> at & 1))
+
+
+def tie_on_the_longest_row(threads, allowance):
+    game = Game(f"--seed 1 custom --tiles 26 --checks 26 --knots 676 --erasures {allowance}")
+    tie(game, threads)
     return game
 
 
@@ -129,6 +133,18 @@ def lose_on_the_longest_row(threads, allowance):
         assert named == disputed == screen.erased, report
     else:
         assert "could still have restored" in report, report
+
+
+def replay_on_the_longest_row(allowance, verdict):
+    """Loses with no threads, and replays that erasure with the slowest threads."""
+    game = tie_on_the_longest_row([], allowance)
+    first = Screen(game.enter("go"))
+    game.enter("done")
+    tie(game, GOLAY)
+    replay = Screen(game.enter("again"))
+    assert replay.tiles == first.tiles and len(replay.checks) == len(GOLAY)
+    restore(game, replay, verdict)
+    game.finish()
 
 
 def odds_on_the_longest_row(threads):
@@ -165,6 +181,10 @@ for allowance in range(1, 27):
 rng = random.Random(1)
 for count, allowance in itertools.product([0, 1, 7, 13, 20, 26], [1, 5, 9, 13, 25, 26]):
     lose_on_the_longest_row([rng.randrange(1, 1 << 26) for _ in range(count)], allowance)
+
+# The smallest blind spots of these threads have 8 tiles, and a to h isn't one of them.
+replay_on_the_longest_row(7, "Patched!")
+replay_on_the_longest_row(8, "but not the round")
 
 check_known_odds()
 

@@ -30,6 +30,21 @@ pub type Game {
   // Threads can't be retied during a repair.
   claim if @repair is some(repair) { is_fair(@design, repair) }
 
+  // The puzzle that's kept is one that the round allows, and is that of any repair that's going on.
+  claim if @last_puzzle is some(puzzle) {
+    is_within(puzzle.board, @design.round.row())
+      and is_allowed(@design.round.row(), @design.round.erasures, puzzle.erased)
+  }
+
+  claim if @repair is some(repair) { @last_puzzle is some(puzzle) and is_of(repair, puzzle) }
+
+// The repair began with the puzzle's erasure, and its visible tiles and checks are the board's.
+spec fn is_of(repair: Repair, puzzle: Puzzle) -> Bool {
+  repair.rival == puzzle.rival
+    and repair.erased == puzzle.erased
+    and repair.start.fits(puzzle.board)
+}
+
 // A friend may make any erasure that the round allows. The opponent makes the worst, except in a
 // replay, since the threads may have been retied.
 spec fn is_fair(design: Design, repair: Repair) -> Bool {
@@ -47,6 +62,8 @@ spec fn has_started(before: Game, after: Game, rival: Rival) -> Bool {
     and after.repair is some(repair)
     and repair.rival == rival
     and repair.evidence.hidden == repair.erased
+    and repair.slips == 0
+    and repair.hinted == 0
 }
 
 // The tile is restored unless it's unrecoverable, and it's a slip if the light is the wrong one.
@@ -65,19 +82,22 @@ spec fn is_untouched(before: Repair, after: Repair, tile: Int) -> Bool {
 // `lit` and `dark` answer for just the tiles that they name, if those are all erased. Nothing else
 // restores a tile or counts as a slip.
 spec fn is_played(before: Repair, after: Repair, action: Repairing) -> Bool {
-  identical(after.start, before.start) and after.rival == before.rival and every tile in 0..32 {
-    if action is :mark(named, is_lit)
-        and is_within(named, before.evidence.hidden)
-        and has(named, tile) {
-      is_answered(before, after, tile, is_lit)
-    } else {
-      is_untouched(before, after, tile)
+  identical(after.start, before.start)
+    and after.rival == before.rival
+    and after.is_replay == before.is_replay
+    and every tile in 0..32 {
+      if action is :mark(named, is_lit)
+          and is_within(named, before.evidence.hidden)
+          and has(named, tile) {
+        is_answered(before, after, tile, is_lit)
+      } else {
+        is_untouched(before, after, tile)
+      }
     }
-  }
 }
 
 pub fn Game.new(levels: [Level], level: Size, seed: u64) -> Game {
-  claim not result.has_had_tip
+  claim not result.has_had_tip and result.last_puzzle is none
 
   Game { levels: copy levels, level, design: Design(levels[level].round), lights: random.new(seed) }
 }
@@ -130,8 +150,25 @@ pub fn Game.respond(edit self, line: Str) -> Text {
   }
 
   claim if old @repair is none and command.parse(line) returns :tying(:go) {
-    has_started(old self, self, :opponent)
+    has_started(old self, self, :opponent) and @repair?.is_replay == false
   }
+
+  // A replay starts the latest puzzle afresh, with the same threads. With none, nothing changes.
+  claim if old @repair is none and command.parse(line) returns :tying(:again) {
+    if old @last_puzzle is some(puzzle) {
+      has_started(old self, self, puzzle.rival)
+        and @repair is some(replay)
+        and is_of(replay, puzzle)
+    } else {
+      identical(self, old self)
+    }
+  }
+
+  // Each level starts with no puzzle. Only `go` and `erase` bring another, or use up any lights.
+  spec asks_for_lights = command.parse(line) returns :tying(:go | :erase(_))
+  claim asks_for_lights or identical(@lights, old @lights)
+  claim asks_for_lights
+    or @last_puzzle == if @level == old @level { old @last_puzzle } else { none }
 
   // Asking for the odds changes nothing.
   claim if command.parse(line) returns :tying(:odds) { identical(self, old self) }
@@ -180,6 +217,11 @@ fn Game.run_tying(edit self, action: Tying) -> Text {
   claim not has_moved_on(old self, self)
   claim @has_had_tip == (old @has_had_tip or action is :tip)
 
+  // The puzzle keeps the very lights that were drawn, even those that no check remembers.
+  claim every drawn: Tiles {
+    if Game.draw_lights returned drawn { @last_puzzle?.board == drawn }
+  }
+
   match action {
     :tie(thread) => @design.tie([thread]) catch reason { return words.refusal(@design, reason) }
     :slide(pattern) => @design.slide(pattern) catch reason { return words.refusal(@design, reason) }
@@ -225,7 +267,7 @@ fn Game.next_tip(edit self) -> Text {
 fn Game.draw_lights(edit self) -> Tiles { u32.wrap(@lights.next()) & @design.round.row() }
 
 fn Game.start_repair(edit self, board: Tiles, repair: Repair) -> Text {
-  proved require is_fair(@design, repair)
+  proved require is_fair(@design, repair) and repair.start.fits(board)
 
   @last_puzzle = Puzzle { rival: repair.rival, board, erased: repair.erased }
   @repair = repair
@@ -236,7 +278,7 @@ fn Game.start_repair(edit self, board: Tiles, repair: Repair) -> Text {
 
 fn Game.run_repairing(edit self, take repair: Repair, action: Repairing) -> Text {
   proved require if action is :mark(named, _) { are_lettered(named) }
-  proved require is_fair(@design, repair)
+  proved require is_fair(@design, repair) and @last_puzzle is some(puzzle) and is_of(repair, puzzle)
   claim if has_moved_on(old self, self) { (old @design).survives() and repair.rival is :opponent }
 
   // The repair ends at `done` or with its last tile, and otherwise carries over to the next line.
@@ -340,6 +382,9 @@ fn Game.finish(edit self, repair: Repair) -> Text {
 
   // Threads with a weakness that loses tiles are never called strong enough.
   claim if postmortem.declare_strong called { (old @design).survives() }
+  claim before postmortem.of_defeat(_, is_cleared) {
+    is_cleared == (repair.rival is :opponent and (old @design).survives())
+  }
 
   @repair = none
   is_held_off = postmortem.holds_off_opponent(@design, repair)

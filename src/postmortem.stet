@@ -1,6 +1,8 @@
 // Shows the weakness behind a defeat. This is the only place where a tile is called unrecoverable.
-import ./design { Design }
-import ./evidence { Evidence, disputed_tiles_are_lost, fits_differ_blindly }
+import ./design { Design, one_attack_tests_them_all }
+import ./evidence {
+  Evidence, decisive_unless_tiles_are_lost, disputed_tiles_are_lost, fits_differ_blindly,
+}
 import ./picture
 import ./repair { Repair }
 import ./solver { Deduction, Twins, is_explained }
@@ -11,10 +13,19 @@ import ./words { say, tile_list }
 // Whether the repair is the opponent's, and the threads survive every erasure that the round
 // allows.
 pub fn holds_off_opponent(design: Design, repair: Repair) -> Bool {
-  if repair.rival is :friend { return false }
+  proved require if repair.rival is :opponent and not repair.is_replay {
+    design.faces(repair.start)
+  }
 
-  // Only a replay needs a search, since `go` has already made the worst erasure.
-  if repair.is_replay { design.most_lost() == 0 } else { taken_for_good(repair) == 0 }
+  claim result == (repair.rival is :opponent and design.survives())
+
+  if repair.rival is :friend { return false }
+  if repair.is_replay { return design.most_lost() == 0 }
+
+  // This needs no search, since `go` has already made the worst erasure.
+  proof one_attack_tests_them_all(design, repair.start)
+  proof decisive_unless_tiles_are_lost(repair.start)
+  taken_for_good(repair) == 0
 }
 
 // `is_held_off` is the answer of `holds_off_opponent`, here and in the postscript.

@@ -51,7 +51,9 @@ pub fn Repair.new(rival: Rival, evidence: Evidence, is_replay: Bool = false) -> 
   claim identical(result.start, evidence)
     and identical(result.evidence, evidence)
     and result.slips == 0
+    and result.hinted == 0
     and result.rival == rival
+    and result.is_replay == is_replay
 
   Repair { rival, is_replay, evidence, erased: evidence.hidden, start: proof_only(evidence) }
 }

@@ -58,7 +58,7 @@ test "the word and spends no knots, though a longer word that holds it does" {
   var game = at_level(7)
   expect game.respond("tie a, b and d").ends_with("7 checks and 29 knots left.\n")
   _ = game.enter(["tie band", "tie adn"])
-  expect game.respond("tie and") == "Name the tiles by letter, as in abd or a-d.\n"
+  expect game.respond("tie and") == unreadable_tiles
   _ = game.respond("tie a,and,b")
   expect game.respond(each("cut 1 and 1", "cut and"))
     == "Name the checks by number, each once, as in 2 or 1 3.\n"
@@ -80,9 +80,36 @@ test "a round can be won with lists that have the word and" {
 
 
     """
-  expect game.respond("dark and") == "Name the tiles by letter, as in abd or a-d.\n"
+  expect game.respond("dark and") == unreadable_tiles
   reply = game.respond("lit a and b")
   expect reply.starts_with("Yes, a is lit.\nYes, b is lit.\n") and reply.contains("Patched!")
+}
+
+const one_answer_a_line = "Put each lit or dark on a line of its own.\n"
+const unreadable_tiles = "Name the tiles by letter, as in abd or a-d.\n"
+
+test "two answers on one line are refused, and don't lose the repair" {
+  var game = at_level(8)
+  expect game.enter(["slide abcdehkm", "erase abdkr", "lit a, dark b"]) == one_answer_a_line
+  expect game.respond("dark b and LIT a") == one_answer_a_line
+  expect game.enter(["lit a and r", "dark b, d and k"]).contains("You win this one")
+}
+
+test "lit or dark in a list of tiles is the first complaint, whether tying or repairing" {
+  var game = at_level(2)
+  expect game.respond(each("dark a lit b", "erase all dark")) == one_answer_a_line
+  expect game.enter(["tie ab", "tie bc", "go", "lit a; dark b"]) == one_answer_a_line
+  expect game.respond("lit all") == unreadable_tiles
+  expect game.enter(["dark b", "lit a"]).contains("Patched!")
+}
+
+test "all and to aren't read as tiles, though other words are" {
+  var game = at_level(8)
+  expect game.respond(each("tie ALL", "tie a to d", "slide a,to,d")) == unreadable_tiles
+  _ = game.enter(["tie ot", "tie til", "tie darker"])
+  expect game.design.threads.map(thread => model.spelled(thread)) == ["ot", "ilt", "adekr"]
+  expect game.respond(each("cut all", "cut 1 lit", "mix dark"))
+    == "Name the checks by number, each once, as in 2 or 1 3.\n"
 }
 
 test "a refused command says why, and changes nothing" {
@@ -411,7 +438,7 @@ test "a friend's erasure is refused first for a tile off the row, and uses up no
   var game = at_level(3), fresh = at_level(3)
   expect game.respond("erase abcz") == "There's no tile z.\n"
   expect game.respond("erase a-c") == "Your friend may erase only 2 tiles.\n"
-  expect game.respond("erase and") == "Name the tiles by letter, as in abd or a-d.\n"
+  expect game.respond("erase and") == unreadable_tiles
   expect game.respond("go") == fresh.respond("go")
 }
 

@@ -30,6 +30,15 @@ test "a word that only has the letters of and is read letter by letter" {
   expect parse(each("mix 1and2", "mix 1 and2", "mix 1 adn 2")) fails :bad_checks
 }
 
+test "a word that only has the letters of lit, dark, all or to is read letter by letter" {
+  word = each("lit", "dark", "all", "to")
+  backward = word.bytes.reversed().into_text() else panic("it's ASCII")
+  near = each("a{word}", "{word}s", "{word}{word}", "{word[..1]} {word[1..]}", backward)
+  var named: Tiles = 0
+  for byte in near.replace(" ", "").bytes { named |= u32(1) << (byte - 'a') }
+  expect parse("tie {near}") == :tying(:tie(named))
+}
+
 test "a mistake is named" {
   expect parse(each("knot a", "tiea", "é")) fails :unknown
   expect parse(each("tie", "lit 1", "dark c-a", "erase", "erase and")) fails :bad_tiles

@@ -115,6 +115,9 @@ pub fn Game.respond(edit self, line: Str) -> Text {
     (old @design).survives() or command.parse(line) returns :general(:skip | :quit)
   }
 
+  // A line that can't be read changes nothing.
+  claim if command.parse(line) fails _ { identical(self, old self) }
+
   // A repair's commands are played on it, as they were read.
   claim every action: Repairing {
     if old @repair is some(repair) and command.parse(line) returns :repairing(action) {

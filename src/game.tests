@@ -360,6 +360,42 @@ test "any play keeps to the round's terms, and gets a reply" (seed: u64) {
   }
 }
 
+// A line that has these words after a command that takes tiles, in any order and any capitals.
+fn random_list_line(edit rng: random.Rng, take words: List<Text>) -> Text {
+  verbs: List<Text> = ["tie ", "slide ", "erase ", "lit ", "dark "]
+  gaps: List<Text> = [" ", ",", ", ", "\t", " and "]
+  rng.shuffle(edit words)
+  var typed = copy verbs[rng.below(verbs.size)]
+  for index, word in words {
+    if index > 0 { typed.add(gaps[rng.below(gaps.size)]) }
+    typed.add(word)
+  }
+
+  typed.bytes
+    .map(byte => if rng.chance(0.2) { "{Char(byte)}".upper_ascii() } else { "{Char(byte)}" })
+    .join("")
+}
+
+test "a list of tiles with lit, dark, all or to is refused, and changes nothing" (seed: u64) {
+  var rng = random.new(seed)
+  round = Round { tiles: 26, checks: 26, knots: 676, erasures: 26 }
+  var game = Game([custom_level(round)], 0, seed)
+
+  // Any letter could be acted on, since there's thread to spare or every tile is erased.
+  if rng.chance(0.5) { _ = game.enter(["slide a", "erase a-z"]) }
+  before = copy game
+  english: List<Text> = ["lit", "dark", "all", "to"]
+  others: List<Text> = ["a", "k", "b-d", "ot", "darker", "1", "d-b", "a;"]
+  for _ in 0..10 {
+    list = rng.sample(english, rng.between(1, 2)) + rng.sample(others, rng.below(4))
+    has_an_answer = list.has("lit") or list.has("dark")
+    expect game.respond(random_list_line(edit rng, list))
+      == if has_an_answer { one_answer_a_line } else { unreadable_tiles }
+    expect game.design == before.design and game.last_puzzle == before.last_puzzle
+    expect game.repair?.evidence.hidden == before.repair?.evidence.hidden
+  }
+}
+
 // Types the commands that a later tip lists, and returns the threads that then face the opponent.
 fn Game.follow_later_tip(edit self) -> List<Tiles> {
   tip = @enter(["tip", "tip"])

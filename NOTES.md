@@ -30,6 +30,7 @@
     unrecoverable are just those that two fitting boards disagree about.
 16. A replay has just the lights and the erased tiles of the repair before it.
 17. Typing `again` changes neither my threads nor the lights that later tries get.
+18. A list of tiles with the whole word "lit", "dark", "all" or "to" changes nothing.
 
 ## Other rules
 - A row has at most 26 tiles, since each is named by a letter, and at most 26 checks.
@@ -50,6 +51,8 @@
 - A repair that has only unrecoverable tiles left goes on until `done`.
 - A refused guess shows one pair of boards, and names the tiles that those two disagree about. The
   report of a defeat names every tile that's lost.
+- If a list of tiles has "lit" or "dark", I'm told to put each on a line of its own, whatever else
+  is wrong with the line. Otherwise one with "all" or "to" is refused as any unreadable list is.
 - A command that's refused changes nothing. `slide` ties all of its checks or none.
 - Each level starts with its first tip. Tying, cutting, clearing and losing don't bring it back, and
   a `tip` that's refused, as during a repair, doesn't count as asking. Tips cost nothing, and change

@@ -22,6 +22,7 @@ pub type Repairing = mark(Tiles, is_lit: Bool) | mix(Checks) | hint | done
 pub table Mistake | message: Str {
   unknown         | "I don't know that command. Type help for the list."
   bad_tiles       | "Name the tiles by letter, as in abd or a-d."
+  two_answers     | "Put each lit or dark on a line of its own."
   bad_checks      | "Name the checks by number, each once, as in 2 or 1 3."
   extra_words     | "That command takes nothing after it."
 }
@@ -67,7 +68,14 @@ table one_word(verb: Str) -> Command? {
   else             => none
 }
 
-fn parse_tiles(text: Str) -> Tiles { tiles.parse(text) else fail Mistake.bad_tiles }
+// The text is in lower case. The game never writes a list as one of the words that are refused,
+// since it puts letters in order, each once.
+fn parse_tiles(text: Str) -> Tiles {
+  spaced = text.replace(",", " ")
+  if spaced.words().any(word => word is "lit" | "dark") { fail Mistake.two_answers }
+  if spaced.words().any(word => word is "all" | "to") { fail Mistake.bad_tiles }
+  tiles.parse(text) else fail Mistake.bad_tiles
+}
 
 // A repeated number is refused, since mixing a check with itself would cancel it.
 fn parse_checks(text: Str) -> Checks {

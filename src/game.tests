@@ -171,11 +171,28 @@ test "a tip that's refused doesn't count as asking" {
   expect game.enter(["clear", "slide abcdehkm"]).ends_with("0 checks and 0 knots left.\n")
 }
 
+test "the tips of levels 2 and 3 say to tie every tile" {
+  var game = at_level(2)
+  expect game.respond("tip") == """
+    Tie every tile. Whichever two tiles go, some check has to hold one and not the
+    other.
+
+    """
+  expect game.enter(["skip", "tip"]) == """
+    Tie every tile. Give each a set of checks that no other tile has, and keep the
+    sets small.
+
+    """
+}
+
 test "level 6's tip is repeated, and asking for it doesn't use up level 7's first" {
   var game = at_level(6)
   for _ in 0..2 {
-    expect game.respond("tip")
-      == "Put each tile in an odd number of checks, so that no three can cancel out.\n"
+    expect game.respond("tip") == """
+      Put each tile in an odd number of checks, so that no three can cancel out.
+      Give each a set of checks that no other tile has.
+
+      """
   }
 
   expect game.enter(["skip", "tip"]) == first_tip_of_7

@@ -159,3 +159,42 @@ test "a lesson names the player's code only if every winner has the same blind s
   expect codes.has(blind_spot_sizes(round, solved(index, 0).threads))
   if levels[index].lesson.starts_with("That's") { expect codes.size == 1 }
 }
+
+// Whether a tip's words let the next tile have this set of checks, given the earlier tiles' sets.
+fn may_add(tip: Str, earlier: [u32], checks: u32) -> Bool {
+  if tip.contains("Tie every tile") and checks == 0 { return false }
+  if tip.contains("in an odd number of checks") and checks.count_ones() % 2 == 0 { return false }
+  wants_its_own = tip.contains("a set of checks that no other tile has")
+    or tip.contains("some check has to hold one and not the other")
+  not (wants_its_own and earlier.has(checks))
+}
+
+// Every way to give the rest of the tiles their sets of checks as the tip says, apart from the
+// order of the tiles, and with any amount of thread.
+fn ways_to_follow(level: Level, earlier: [u32]) -> List<List<u32>> {
+  if earlier.size == level.round.tiles { return [copy earlier] }
+  model.subsets(level.round.checks)
+    .filter(checks => checks >= (earlier.last() else 0) and may_add(level.tip, earlier, checks))
+    .flat_map(checks => ways_to_follow(level, earlier + [checks]))
+}
+
+// The threads that put each tile in its set of checks.
+fn threads_for(round: Round, sets: [u32]) -> List<u32> {
+  List.filled_by(round.checks, check => {
+    var thread: u32 = 0
+    for tile, checks in sets {
+      if model.holds(checks, check) { thread |= u32(1) << tile }
+    }
+
+    thread
+  })
+}
+
+test "any threads that do all that the tip of level 2, 3 or 6 says survive every erasure" {
+  level = levels[each(2, 3, 6) - 1]
+  round = level.round
+  allowed = model.small_subsets(round.tiles, round.erasures)
+  ways = ways_to_follow(level, []).map(sets => threads_for(round, sets))
+  for threads in ways { expect model.unnoticed_flips(allowed, threads) == [0] }
+  expect ways.any(threads => threads.sum(thread => thread.count_ones()) <= round.knots)
+}

@@ -31,6 +31,8 @@
 16. A replay has just the lights and the erased tiles of the repair before it.
 17. Typing `again` changes neither my threads nor the lights that later tries get.
 18. A list of tiles with the whole word "lit", "dark", "all" or "to" changes nothing.
+19. Any threads that do all that the tip of level 2, 3 or 6 says survive every erasure that the
+    level allows.
 
 ## Other rules
 - A row has at most 26 tiles, since each is named by a letter, and at most 26 checks.

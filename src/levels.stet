@@ -19,13 +19,14 @@ pub const levels: List<Level> = [
   Level {
     title: "Two at once",
     round: Round { tiles: 3, checks: 2, knots: 4, erasures: 2 },
-    tip: "Whichever two tiles go, some check has to hold one and not the other.",
+    tip: "Tie every tile. Whichever two tiles go, some check has to hold one and not the other.",
     lesson: "That's how a repetition code works: any one tile gives all the rest.",
   },
   Level {
     title: "Fingerprints",
     round: Round { tiles: 6, checks: 3, knots: 9, erasures: 2 },
-    tip: "Give each tile a set of checks that no other tile has, and keep the sets small.",
+    tip: "Tie every tile. "
+      + "Give each a set of checks that no other tile has, and keep the sets small.",
     lesson: "Two erasures can't hurt when every tile has its own set of checks.",
   },
   Level {
@@ -43,7 +44,8 @@ pub const levels: List<Level> = [
   Level {
     title: "Knots in knots",
     round: Round { tiles: 8, checks: 4, knots: 16, erasures: 3 },
-    tip: "Put each tile in an odd number of checks, so that no three can cancel out.",
+    tip: "Put each tile in an odd number of checks, so that no three can cancel out. "
+      + "Give each a set of checks that no other tile has.",
     lesson: "That's the extended Hamming code. Mariner 9 flew with a larger cousin.",
   },
   Level {

@@ -306,6 +306,34 @@ test "a defeat by a stall says that no check had just one unknown" {
   expect report.contains("Erasing e, f and g left no check with just one unknown")
 }
 
+test "a report says that the repair got stuck, unless it says that it began so" {
+  var game = Game([custom_level(Round { tiles: 4, checks: 4, knots: 10, erasures: 4 })], 0, 1)
+  _ = game.enter(["tie a", "tie bc", "tie cd", "tie bcd"])
+  expect game.enter(["erase a-d", "lit a", "done"]).starts_with("""
+    Your friend wins this one.
+    At the end no check had just one unknown, so the way on was to mix checks.
+    You could still have restored b, c and d.
+    """)
+  expect game.enter(["again", "done"]).starts_with("Your friend wins this one.\nYou could still")
+  expect game.enter(["erase b-d", "done"]).starts_with("""
+    Your friend wins this one.
+    Erasing b, c and d left no check with just one unknown, so the way in was to
+    mix checks.
+    You could still have restored b, c and d.
+    """)
+}
+
+test "a report says that the repair got stuck, even if another tile was lost" {
+  var game = Game([custom_level(Round { tiles: 5, checks: 3, knots: 7, erasures: 5 })], 0, 1)
+  expect game.enter(["tie ab", "tie bc", "tie abc", "erase a-d", "done"]).contains("""
+    Boards 1 and 2: no thread touches d.
+    At the end no check had just one unknown, so the way on was to mix checks.
+    You could still have restored a, b and c.
+    """)
+  expect game.enter(["again", "dark c", "done"])
+    .contains("touches d.\nYou could still have restored a and b.")
+}
+
 test "a guess is answered with two boards, and so is the defeat" {
   var game = at_level(1)
   _ = game.enter(["tie a-d", "go"])

@@ -44,6 +44,8 @@
   They're never called "strong enough", except "for that erasure".
 - A stall, which leaves no check with just one unknown, isn't a defeat, since checks may be mixed.
   A player who loses a repair that began with a stall, and lost no tile for good, is told of it.
+  If any other repair ends in a stall, with a tile that could still be restored, its report says so
+  just before "You could still have restored", even if other tiles were lost for good.
 - The opponent takes as many tiles for good as the round allows, and erases nothing else. If it can
   take none, it erases the smallest stall.
 - When it can do neither, its rule of thumb is enough. It picks a tile at a time, so another erasure

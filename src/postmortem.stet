@@ -7,7 +7,7 @@ import ./picture
 import ./repair { Repair }
 import ./solver { Deduction, Twins, is_explained }
 import ./tiles { Tiles, are_lettered, has, is_single }
-import ./weakness { is_blind, is_stall, lost_tiles }
+import ./weakness { is_blind, is_stall, is_stuck, lost_tiles }
 import ./words { say, tile_list }
 
 // Whether the repair is the opponent's, and the threads survive every erasure that the round
@@ -51,6 +51,14 @@ pub fn of_defeat(repair: Repair, is_held_off: Bool) -> Text {
     == (repair.evidence.is_decisive() and is_stall(repair.start.threads(), repair.start.hidden))
   claim before declare_stall(named) { named == repair.start.hidden }
 
+  // Failing that, a player who could only have gone on by mixing is told so, before what they
+  // missed.
+  claim (declare_stuck called)
+    == (declare_missed called
+      and declare_stall never called
+      and is_stuck(repair.evidence.threads(), repair.evidence.hidden))
+  claim before declare_stuck() { declare_missed never called }
+
   // The threads are cleared of blame just when they lost nothing.
   claim (declare_strong called) == (repair.evidence.is_decisive() and is_held_off)
   claim (declare_strong_for_erasure called) == (repair.evidence.is_decisive() and not is_held_off)
@@ -59,8 +67,10 @@ pub fn of_defeat(repair: Repair, is_held_off: Bool) -> Text {
   evidence = repair.evidence
   twins = solver.all_twins(evidence)
   var report = if twins.is_empty() { "" } else { of_twins(evidence, twins) }
-  if twins.is_empty() and repair.began_stalled() { report.add(declare_stall(repair.erased)) }
+  names_stall = twins.is_empty() and repair.began_stalled()
+  if names_stall { report.add(declare_stall(repair.erased)) }
   if solver.next_step(evidence, evidence.hidden) is some(step) {
+    if repair.is_stuck() and not names_stall { report.add(declare_stuck()) }
     report.add(declare_missed(evidence, evidence.hidden & ~disputed(twins), step))
   }
 
@@ -142,6 +152,10 @@ fn declare_stall(erased: Tiles) -> Text {
     "Erasing {tile_list(erased)} left no check with just one unknown, "
       + "so the way in was to mix checks."
   )
+}
+
+fn declare_stuck() -> Text {
+  say("At the end no check had just one unknown, so the way on was to mix checks.")
 }
 
 fn declare_missed(evidence: Evidence, missed: Tiles, step: Deduction) -> Text {

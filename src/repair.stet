@@ -127,6 +127,13 @@ pub fn Repair.began_stalled(self) -> Bool {
   @erased != 0 and not @evidence.checks.any(check => is_single(check.tiles & @erased))
 }
 
+// Whether no check has just one unknown now.
+pub fn Repair.is_stuck(self) -> Bool {
+  claim result == is_stuck(@evidence.threads(), @evidence.hidden)
+
+  not @evidence.checks.any(check => is_single(check.tiles & @evidence.hidden))
+}
+
 pub fn Repair.is_won(self) -> Bool {
   claim result == every tile in 0..32 {
     if has(@erased, tile) { not has(@evidence.hidden, tile) and not has(@slips, tile) }

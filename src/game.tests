@@ -344,6 +344,36 @@ test "a guess is answered with two boards, and so is the defeat" {
   expect game.respond("done").contains("Boards 1 and 2: no thread touches e.")
 }
 
+test "a note that would pass 78 columns goes under its board, for a guess and in a report" {
+  var game = Game([custom_level(Round { tiles: 26, checks: 20, knots: 60, erasures: 19 })], 0, 1)
+  for pair in "ab bc cd de ef fg gh hi jk kl lm mn no op pq qr rs".words() {
+    _ = game.respond("tie {pair}")
+  }
+
+  expect game.enter(["erase a-s", "lit j"]).contains("""
+     board 2  ● ○ ● ○ ○ ○ ● ● ○ ○ ○ ○ ● ○ ○ ○ ● ● ● ○ ○ ○ ● ● ● ●
+              flips jklmnopqrs
+
+    Boards 1 and 2:
+    """)
+  expect game.respond("done").contains("""
+              a b c d e f g h i j k l m n o p q r s t u v w x y z
+       tiles  ? ? ? ? ? ? ? ? ? ? ? ? ? ? ? ? ? ? ? ○ ○ ○ ● ● ● ●
+     board 1  ● ○ ● ○ ○ ○ ● ● ○ ● ● ● ○ ● ● ● ○ ○ ○ ○ ○ ○ ● ● ● ●
+     board 2  ○ ● ○ ● ● ● ○ ○ ● ● ● ● ○ ● ● ● ○ ○ ○ ○ ○ ○ ● ● ● ●  flips abcdefghi
+     board 3  ● ○ ● ○ ○ ○ ● ● ○ ○ ○ ○ ● ○ ○ ○ ● ● ● ○ ○ ○ ● ● ● ●
+              flips jklmnopqrs
+
+    Boards 1 and 2:
+    """)
+}
+
+test "a note that names the whole of the longest row goes under its board" {
+  var game = Game([custom_level(Round { tiles: 26, checks: 26, knots: 60, erasures: 26 })], 0, 1)
+  expect game.enter(["slide ab", "go", "done"])
+    .contains("\n          flips abcdefghijklmnopqrstuvwxyz\n")
+}
+
 test "a win at level 5 that isn't a product code isn't called one" {
   // With the rows and columns of a square, no check or mix of checks holds just two tiles.
   var game = at_level(5), reply = ""

@@ -1,6 +1,6 @@
 import random
 import ./design { Round }
-import ./levels { custom_level, levels, levels_with_a_pattern }
+import ./levels { custom_level, levels, levels_with_a_pattern, solutions }
 import ./model
 
 // Types these lines, and returns the reply to the last one.
@@ -374,16 +374,23 @@ test "a note that names the whole of the longest row goes under its board" {
     .contains("\n          flips abcdefghijklmnopqrstuvwxyz\n")
 }
 
-test "a win at level 5 that isn't a product code isn't called one" {
-  // With the rows and columns of a square, no check or mix of checks holds just two tiles.
-  var game = at_level(5), reply = ""
-  _ = game.enter(["tie dh", "tie afi", "tie acg", "tie abe", "tie bghi", "go"])
-  while game.repair is not none {
-    answer = game.enter(["hint", "hint"])
+// Gives the answers that the hints work out, and returns the reply that ends the repair.
+fn Game.follow_hints(edit self) -> Text {
+  var reply = ""
+  while @repair is not none {
+    answer = @enter(["hint", "hint"])
     tile = model.between(answer, ", so ", " is ")
-    reply = game.respond("{model.between(answer, " is ", ".")} {tile}")
+    reply = @respond("{model.between(answer, " is ", ".")} {tile}")
   }
 
+  reply
+}
+
+test "a win at level 5 that isn't a product code isn't called one" {
+  // With the rows and columns of a square, no check or mix of checks holds just two tiles.
+  var game = at_level(5)
+  _ = game.enter(["tie dh", "tie afi", "tie acg", "tie abe", "tie bghi", "go"])
+  reply = game.follow_hints()
   expect reply.contains("Patched!") and not reply.contains("That's a product code")
 }
 
@@ -433,6 +440,36 @@ test "any play keeps to the round's terms, and gets a reply" (seed: u64) {
     if game.repair is some(repair) { expect 1 <= repair.erased.count_ones() <= round.erasures }
     if game.is_over { return }
   }
+}
+
+fn too_wide(reply: Str) -> List<Text> {
+  reply.lines().filter(line => line.char_count() > 78).map(line => copy line)
+}
+
+test "no line of any reply is wider than 78 columns" (seed: u64) {
+  var rng = random.new(seed)
+  count = if rng.chance(0.5) { 26 } else { 1 + rng.below(26) }
+  round = Round { tiles: count, checks: 26, knots: 1 << 56, erasures: 1 + rng.below(26) }
+  var game = Game([custom_level(round)], 0, seed)
+  game.design.tie(model.random_threads(edit rng, count))
+  expect too_wide(game.opening()) == []
+  for _ in 0..20 {
+    expect too_wide(game.respond(random_line(edit rng, round))) == []
+    if game.is_over { return }
+  }
+}
+
+test "no line of a level's own text is wider than 78 columns" {
+  index = each(0..levels.size)
+  var game = Game(levels, index, 1)
+  expect too_wide(game.opening()) == []
+  verb = if solutions[index].size == 1 { "slide" } else { "tie" }
+  for line in ["tip", "tip"] + solutions[index].map(thread => "{verb} {thread}") + ["go"] {
+    expect too_wide(game.respond(line)) == []
+  }
+
+  reply = game.follow_hints()
+  expect reply.contains("Patched!") and too_wide(reply) == []
 }
 
 // A line that has these words after a command that takes tiles, in any order and any capitals.

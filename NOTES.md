@@ -33,6 +33,7 @@
 18. A list of tiles with the whole word "lit", "dark", "all" or "to" changes nothing.
 19. Any threads that do all that the tip of level 2, 3 or 6 says survive every erasure that the
     level allows.
+20. No line of the game's replies is wider than 78 columns.
 
 ## Other rules
 - A row has at most 26 tiles, since each is named by a letter, and at most 26 checks.
@@ -55,6 +56,8 @@
 - A repair that has only unrecoverable tiles left goes on until `done`.
 - A refused guess shows one pair of boards, and names the tiles that those two disagree about. The
   report of a defeat names every tile that's lost.
+- Where a board's line would pass 78 columns, its whole "flips" note goes on the next line, starting
+  under tile a.
 - If a list of tiles has "lit" or "dark", I'm told to put each on a line of its own, whatever else
   is wrong with the line. Otherwise one with "all" or "to" is refused as any unreadable list is.
 - A command that's refused changes nothing. `slide` ties all of its checks or none.

@@ -3,6 +3,7 @@ import ./design { Design }
 import ./evidence { Check, Checks, Evidence, are_among }
 import ./tiles { Tiles, are_lettered, has, letter, members, run_together }
 
+pub const page_width = 78
 const label_width = 8
 
 pub fn of_design(design: Design) -> Text {
@@ -46,7 +47,7 @@ pub fn of_boards(evidence: Evidence, boards: [Tiles]) -> Text {
   for index, board in boards {
     flipped = run_together(board ^ boards[0])
     note = if index == 0 { "" } else { "flips {flipped}" }
-    picture.add(line("board {index + 1}", spaced(evidence.row, tile => light(board, tile)), note))
+    picture.add(board_lines(evidence.row, "board {index + 1}", board, note))
   }
 
   picture
@@ -62,6 +63,14 @@ fn visible_row(evidence: Evidence) -> Text {
 
 fn check_line(evidence: Evidence, label: Str, check: Check) -> Text {
   line(label, strung(evidence.row, check.tiles, tile => face(evidence, tile)), parity(check))
+}
+
+// A note that doesn't fit beside the board goes under it.
+fn board_lines(row: Tiles, label: Str, board: Tiles, note: Str) -> Text {
+  cells = spaced(row, tile => light(board, tile))
+  beside = line(label, cells, note)
+  if beside.trim_end().char_count() <= page_width { return beside }
+  line(label, cells, "") + line("", note, "")
 }
 
 fn face(evidence: Evidence, tile: Int) -> Text {

@@ -2,12 +2,10 @@
 import ./design { Design, Refusal, Round }
 import ./evidence { Checks, Evidence }
 import ./odds { Odds }
-import ./picture
+import ./picture { page_width }
 import ./repair { Hint, Rival, is_true_hint }
 import ./solver { Deduction, is_explained }
 import ./tiles { Tiles, are_lettered, bit, is_single, letter, members, run_together }
-
-const page_width = 78
 
 pub const welcome = """
   THE PARITY PATCHING GAME

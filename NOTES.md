@@ -67,5 +67,5 @@
 - Cutting a check renumbers those after it.
 - A custom round needn't be winnable, and may allow more erasures than it has tiles.
 - Nothing is saved. The game exits with 0 at `quit`, at the end of its input or after the last
-  round, with 2 for a bad command line, and with 1 if it can't read or write. If `--help` meets a
-  full disk, it exits with 101.
+  round, with 2 for a bad command line, and with 1 if it can't read or write, even if it's only the
+  help. It then says why on standard error.

@@ -40,8 +40,18 @@ fn play(take game: Game) {
   }
 }
 
-fn main() -> u8 {
-  options = cli.read<Options>("parity") catch e { return cli.report(e) }
-  play(new_game(options)) catch e { return io.report(1, "parity: {e}") }
+fn run() -> u8 {
+  // The help is written here, since cli can't fail if its output is lost.
+  options = cli.read<Options>("parity", prints_help: false) catch e {
+    if e.reason is not :help { return cli.report(e) }
+    io.write_stdout(e.help.map(line => "{line.unquoted()}\n").join(""))
+    return 0
+  }
+
+  play(new_game(options))
   0
+}
+
+fn main() -> u8 {
+  run() catch e { io.report(1, "parity: {e}") }
 }

@@ -1,10 +1,8 @@
 # Notes
 
 ## Open questions
-- Should a replay win the round with threads that another erasure would beat? The ticket for `again`
-  says that a replay uses my threads as they stand and can win the round. So I could retie them to
-  cover just the tiles that I know will go, which breaks rule 7. We kept the rule: such a replay
-  wins only the repair.
+- Does the limit of 78 columns (rule 20) cover `--help`? We took "the game's replies" to mean what
+  it prints during play. So `--help` still has a line of 88 columns, and `custom --help` one of 79.
 
 ## Rules that must always hold
 1. The opponent never erases more tiles than the round allows.
@@ -40,6 +38,8 @@
 - Only tiles are erased, never checks. The opponent doesn't look at the lights, so the same threads
   always meet the same erasure at `go`. Each `go` or `erase` has new lights, which aren't shown
   before the erasure.
+- A replay wins the round only with threads that survive every allowed erasure (rule 7). With any
+  others, it wins only the repair.
 - A replay against the opponent may miss a weakness in threads that were retied. Win or lose, its
   report then ends with the last line of the odds, which names an erasure that beats them (rule 4).
   They're never called "strong enough", except "for that erasure".

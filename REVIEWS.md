@@ -1,4 +1,5 @@
 # Reviews
+The owner has since answered all five of the questions below. NOTES.md has today's rules.
 
 ## 2027-01-08, at 0d6b584, after `again` was added
 **No bug was found in the program.**

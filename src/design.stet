@@ -1,8 +1,8 @@
 // The first half of a round, in which the player spends thread on checks.
 import cli
 import ./evidence {
-  Evidence, Threads, decisive_unless_tiles_are_lost, disputed_tiles_are_lost, have_same_checks,
-  observe,
+  Checks, Evidence, Threads, are_among, decisive_unless_tiles_are_lost, disputed_tiles_are_lost,
+  have_same_checks, observe,
 }
 import ./odds { Odds }
 import ./opponent
@@ -25,9 +25,20 @@ pub fn Round.row(self) -> Tiles { row_of(@tiles) }
 
 pub type Refusal =
   | off_the_row(Tiles)
+  | no_such_check(number: Int)
   | too_many_checks
   | too_little_thread(needed: Int)
   | too_many_tiles
+
+pub fn Round.check_on_row(self, named: Tiles) {
+  claim succeeds == is_within(named, @row())
+  claim if fails {
+    fails Refusal.off_the_row(strays) and strays == named & ~@row()
+  }
+
+  strays = named & ~@row()
+  if strays != 0 { fail Refusal.off_the_row(strays) }
+}
 
 // Refuses an erasure that a friend may not make.
 pub fn Round.check_erasure(self, erased: Tiles) {
@@ -35,7 +46,7 @@ pub fn Round.check_erasure(self, erased: Tiles) {
   claim if not is_within(erased, @row()) { fails Refusal.off_the_row(_) }
   claim if fails Refusal.off_the_row(strays) { strays != 0 and strays == erased & ~@row() }
 
-  if erased & ~@row() != 0 { fail Refusal.off_the_row(erased & ~@row()) }
+  @check_on_row(erased)
   if erased.count_ones() > @erasures { fail Refusal.too_many_tiles }
 }
 
@@ -47,6 +58,14 @@ pub type Design { pub readonly round: Round, pub readonly threads: Threads = [] 
 pub fn Design.new(round: Round) -> Design { Design { round } }
 
 pub fn Design.knots_left(self) -> Int { @round.knots - knots(@threads) }
+
+// Refuses checks that haven't been tied, by the highest of their numbers.
+pub fn Design.check_tied(self, checks: Checks) {
+  claim succeeds == are_among(checks, @threads.size)
+
+  highest = checks.bit_width()
+  if highest > @threads.size { fail Refusal.no_such_check(highest) }
+}
 
 // Ties all of these checks, or none of them.
 pub fn Design.tie(edit self, threads: [Tiles]) {
@@ -63,10 +82,7 @@ pub fn Design.tie(edit self, threads: [Tiles]) {
       and (old @threads + threads).size <= @round.checks
       and (old @threads + threads).sum(thread => thread.count_ones()) <= @round.knots)
 
-  for thread in threads {
-    if thread & ~@round.row() != 0 { fail Refusal.off_the_row(thread & ~@round.row()) }
-  }
-
+  for thread in threads { @round.check_on_row(thread) }
   if @threads.size + threads.size > @round.checks { fail Refusal.too_many_checks }
   if knots(threads) > @knots_left() { fail Refusal.too_little_thread(knots(threads)) }
   @threads.extend(threads)

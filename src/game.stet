@@ -229,7 +229,7 @@ fn Game.run_tying(edit self, action: Tying) -> Text {
     :tie(thread) => @design.tie([thread]) catch reason { return words.refusal(@design, reason) }
     :slide(pattern) => @design.slide(pattern) catch reason { return words.refusal(@design, reason) }
     :cut(checks) => {
-      if @missing_check(checks) is some(complaint) { return complaint }
+      @design.check_tied(checks) catch reason { return words.refusal(@design, reason) }
       for index in reverse members(checks) { @design.cut(index) }
     }
     :clear => @design = Design(@design.round)
@@ -304,8 +304,8 @@ fn Game.run_repairing(edit self, take repair: Repair, action: Repairing) -> Text
   }
 
   reply = match action {
-    :mark(tiles, is_lit) => mark(edit repair, tiles, is_lit)
-    :mix(checks) => @missing_check(checks) else "\n{picture.of_mix(repair.evidence, checks)}\n"
+    :mark(tiles, is_lit) => mark(@design, edit repair, tiles, is_lit)
+    :mix(checks) => mix(@design, repair, checks)
     :hint => hint(edit repair)
     :done => ""
   }
@@ -315,12 +315,11 @@ fn Game.run_repairing(edit self, take repair: Repair, action: Repairing) -> Text
   reply
 }
 
-fn mark(edit repair: Repair, tiles: Tiles, is_lit: Bool) -> Text {
-  proved require are_lettered(tiles)
+fn mark(design: Design, edit repair: Repair, tiles: Tiles, is_lit: Bool) -> Text {
+  proved require design.allows(repair.start) and are_lettered(tiles)
   claim is_played(old repair, repair, :mark(tiles, is_lit))
 
-  strays = tiles & ~repair.evidence.row
-  if strays != 0 { return say(words.off_the_row(strays)) }
+  design.round.check_on_row(tiles) catch reason { return words.refusal(design, reason) }
 
   before = repair.evidence.hidden
   if tiles & ~before != 0 {
@@ -361,6 +360,13 @@ fn mark_one(edit repair: Repair, tile: Tile, is_lit: Bool) -> Text {
     :wrong(step) => say("That's a slip. {words.working(repair.evidence, step)}")
     :guess(twins) => say("That would be a guess.") + postmortem.of_twins(repair.evidence, [twins])
   }
+}
+
+fn mix(design: Design, repair: Repair, checks: Checks) -> Text {
+  proved require design.allows(repair.start)
+
+  design.check_tied(checks) catch reason { return words.refusal(design, reason) }
+  "\n{picture.of_mix(repair.evidence, checks)}\n"
 }
 
 fn hint(edit repair: Repair) -> Text {
@@ -413,11 +419,6 @@ fn Game.win(edit self) -> Text {
   proved require @design.survives()
 
   say("Patched! {@levels[@level].lesson}") + @next_level()
-}
-
-fn Game.missing_check(self, checks: Checks) -> Text? {
-  highest = checks.bit_width()
-  if highest > @design.threads.size { say("There's no check {highest}.") } else { none }
 }
 
 fn Game.next_level(edit self) -> Text {

@@ -72,19 +72,14 @@ pub fn refusal(design: Design, reason: Refusal) -> Text {
   proved require if reason is :off_the_row(strays) { strays != 0 and are_lettered(strays) }
 
   say(match reason {
-    :off_the_row(strays) => off_the_row(strays)
+    :off_the_row(strays) => "There's no tile {letter(strays.trailing_zeros())}."
+    :no_such_check(number) => "There's no check {number}."
     :too_many_checks => "This round allows only {design.round.checks.with_noun("check", "checks")}."
     :too_little_thread(needed) =>
       "That takes {needed.with_noun("knot", "knots")}, and you have {design.knots_left()} left."
     :too_many_tiles =>
       "Your friend may erase only {design.round.erasures.with_noun("tile", "tiles")}."
   })
-}
-
-pub fn off_the_row(strays: Tiles) -> Text {
-  proved require strays != 0 and are_lettered(strays)
-
-  "There's no tile {letter(strays.trailing_zeros())}."
 }
 
 pub fn erasure(rival: Rival, evidence: Evidence) -> Text {

@@ -7,7 +7,7 @@ import ./levels { Level }
 import ./picture
 import ./postmortem
 import ./repair { Repair, Rival }
-import ./tiles { Tile, Tiles, are_lettered, has, is_within, letter, members }
+import ./tiles { Tile, Tiles, are_lettered, has, is_within, members }
 import ./weakness { is_allowed }
 import ./words { say }
 
@@ -189,14 +189,11 @@ pub fn Game.respond(edit self, line: Str) -> Text {
   match parsed {
     :general(action) => @run_general(action)
     :tying(action) => {
-      if @repair is not none {
-        return say("Finish this repair first, or type done to give it up.")
-      }
-
+      if @repair is not none { return words.still_repairing }
       @run_tying(action)
     }
     :repairing(action) => {
-      repair = @repair else return say("Nothing is erased yet. Tie your checks, and then type go.")
+      repair = @repair else return words.nothing_erased
       @run_repairing(repair, action)
     }
   }
@@ -209,7 +206,7 @@ fn Game.run_general(edit self, action: General) -> Text {
     :skip => @next_level()
     :quit => {
       @is_over = true
-      if @level == 0 { "" } else { say("To come back here, start with --level {@level + 1}.") }
+      if @level == 0 { "" } else { words.way_back(@level + 1) }
     }
   }
 }
@@ -245,7 +242,7 @@ fn Game.run_tying(edit self, action: Tying) -> Text {
     }
     :odds => return @design.odds().map(odds => words.survival(odds)).join("")
     :again => {
-      puzzle = @last_puzzle else return say("There's no repair to replay yet.")
+      puzzle = @last_puzzle else return words.nothing_to_replay
       evidence = @design.erase(puzzle.board, puzzle.erased)
       return @start_repair(puzzle.board, Repair(puzzle.rival, evidence, is_replay: true))
     }
@@ -274,9 +271,7 @@ fn Game.start_repair(edit self, board: Tiles, repair: Repair) -> Text {
 
   @last_puzzle = Puzzle { rival: repair.rival, board, erased: repair.erased }
   @repair = repair
-  words.erasure(repair.rival, repair.evidence)
-    + @scene()
-    + say("Restore what you can with lit and dark. If you're stuck, try hint or done.")
+  words.erasure(repair.rival, repair.evidence) + @scene() + words.how_to_repair
 }
 
 fn Game.run_repairing(edit self, take repair: Repair, action: Repairing) -> Text {
@@ -322,9 +317,7 @@ fn mark(design: Design, edit repair: Repair, tiles: Tiles, is_lit: Bool) -> Text
   design.round.check_on_row(tiles) catch reason { return words.refusal(design, reason) }
 
   before = repair.evidence.hidden
-  if tiles & ~before != 0 {
-    return say("You can already see {words.tile_list(tiles & ~before)}.")
-  }
+  if tiles & ~before != 0 { return words.already_visible(tiles & ~before) }
 
   var reply = ""
   named = members(tiles)
@@ -356,9 +349,9 @@ fn mark_one(edit repair: Repair, tile: Tile, is_lit: Bool) -> Text {
   }
 
   match repair.answer(tile, is_lit) {
-    :right(_) => say("Yes, {letter(tile)} is {words.shade(is_lit)}.")
-    :wrong(step) => say("That's a slip. {words.working(repair.evidence, step)}")
-    :guess(twins) => say("That would be a guess.") + postmortem.of_twins(repair.evidence, [twins])
+    :right(_) => words.right_answer(tile, is_lit)
+    :wrong(step) => words.slip(repair.evidence, step)
+    :guess(twins) => words.guess + postmortem.of_twins(repair.evidence, [twins])
   }
 }
 
@@ -370,8 +363,7 @@ fn mix(design: Design, repair: Repair, checks: Checks) -> Text {
 }
 
 fn hint(edit repair: Repair) -> Text {
-  given = repair.hint()
-    else return say("No check or mix of checks has just one unknown. Type done to see why.")
+  given = repair.hint() else return words.no_hint
   words.hint(repair.evidence, given)
 }
 
@@ -400,32 +392,25 @@ fn Game.finish(edit self, repair: Repair) -> Text {
   if repair.is_won() and is_held_off { return @win() }
 
   outcome = if repair.is_won() {
-    say(match repair.rival {
-      :friend => "You win this one, but only beating the opponent wins the round."
-      :opponent => "You win this one, but not the round, since another erasure beats your threads."
-    })
+    words.won_only_repair(repair.rival)
   } else {
-    say("{repair.rival.title} wins this one.") + postmortem.of_defeat(repair, is_held_off)
+    words.defeat(repair.rival) + postmortem.of_defeat(repair, is_held_off)
   }
 
-  outcome
-    + postmortem.postscript(@design, repair, is_held_off)
-    + "\n"
-    + say("Your threads are as you left them. Change them if you like, and type go.")
-    + @scene()
+  outcome + postmortem.postscript(@design, repair, is_held_off) + "\n" + words.try_again + @scene()
 }
 
 fn Game.win(edit self) -> Text {
   proved require @design.survives()
 
-  say("Patched! {@levels[@level].lesson}") + @next_level()
+  words.won_round(@levels[@level]) + @next_level()
 }
 
 fn Game.next_level(edit self) -> Text {
   @repair = none
   if @level + 1 == @levels.size {
     @is_over = true
-    return say("That was the last round. Thanks for playing.")
+    return words.farewell
   }
 
   @level += 1
@@ -437,9 +422,8 @@ fn Game.next_level(edit self) -> Text {
 
 fn Game.introduction(self) -> Text {
   level = @levels[@level]
-  place = if @levels.size > 1 { "Level {@level + 1} of {@levels.size}: " } else { "" }
-  "\n══ {place}{level.title} ══\n{words.terms(level.round)}\n{picture.of_design(@design)}\n"
-    + say("Tie a check, as in tie a-c, and type go when you're ready.")
+  heading = words.heading(level, @level + 1, @levels.size)
+  "\n{heading}{words.terms(level.round)}\n{picture.of_design(@design)}\n{words.how_to_tie}"
 }
 
 fn Game.scene(self) -> Text {

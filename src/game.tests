@@ -2,6 +2,8 @@ import random
 import ./design { Round }
 import ./levels { custom_level, levels, levels_with_a_pattern, solutions }
 import ./model
+import ./tiles { letter }
+import ./words
 
 // Types these lines, and returns the reply to the last one.
 fn Game.enter(edit self, lines: [Str]) -> Text {

@@ -1,11 +1,13 @@
-// Puts the game's findings into sentences.
+// The sentences of the game's replies. The report of a defeat is worded in postmortem.stet, a line
+// that can't be read in command.stet, and each level's tips and lesson in levels.stet.
 import ./design { Design, Refusal, Round }
 import ./evidence { Checks, Evidence }
+import ./levels { Level }
 import ./odds { Odds }
 import ./picture { page_width }
 import ./repair { Hint, Rival, is_true_hint }
 import ./solver { Deduction, is_explained }
-import ./tiles { Tiles, are_lettered, bit, is_single, letter, members, run_together }
+import ./tiles { Tile, Tiles, are_lettered, bit, is_single, letter, members, run_together }
 
 pub const welcome = """
   THE PARITY PATCHING GAME
@@ -56,6 +58,29 @@ pub fn say(paragraph: Str) -> Text {
   text + "\n"
 }
 
+pub const how_to_tie = say("Tie a check, as in tie a-c, and type go when you're ready.")
+
+pub const how_to_repair =
+  say("Restore what you can with lit and dark. If you're stuck, try hint or done.")
+
+pub const nothing_erased = say("Nothing is erased yet. Tie your checks, and then type go.")
+pub const nothing_to_replay = say("There's no repair to replay yet.")
+pub const still_repairing = say("Finish this repair first, or type done to give it up.")
+pub const guess = say("That would be a guess.")
+pub const no_hint = say("No check or mix of checks has just one unknown. Type done to see why.")
+
+pub const try_again =
+  say("Your threads are as you left them. Change them if you like, and type go.")
+
+pub const farewell = say("That was the last round. Thanks for playing.")
+
+pub fn heading(level: Level, number: Int, level_count: Int) -> Text {
+  place = if level_count > 1 { "Level {number} of {level_count}: " } else { "" }
+  "══ {place}{level.title} ══\n"
+}
+
+pub fn way_back(number: Int) -> Text { say("To come back here, start with --level {number}.") }
+
 pub fn terms(round: Round) -> Text {
   checks = round.checks.with_noun("check", "checks")
   knots = round.knots.with_noun("knot", "knots")
@@ -85,6 +110,33 @@ pub fn refusal(design: Design, reason: Refusal) -> Text {
 pub fn erasure(rival: Rival, evidence: Evidence) -> Text {
   say("{rival.title} erases {tile_list(evidence.hidden)}. (● lit, ○ dark, ? erased)")
 }
+
+pub fn already_visible(tiles: Tiles) -> Text {
+  proved require are_lettered(tiles)
+
+  say("You can already see {tile_list(tiles)}.")
+}
+
+pub fn right_answer(tile: Tile, is_lit: Bool) -> Text {
+  say("Yes, {letter(tile)} is {shade(is_lit)}.")
+}
+
+pub fn slip(evidence: Evidence, step: Deduction) -> Text {
+  proved require is_explained(evidence, step)
+
+  say("That's a slip. {working(evidence, step)}")
+}
+
+pub fn won_round(level: Level) -> Text { say("Patched! {level.lesson}") }
+
+pub fn won_only_repair(rival: Rival) -> Text {
+  say(match rival {
+    :friend => "You win this one, but only beating the opponent wins the round."
+    :opponent => "You win this one, but not the round, since another erasure beats your threads."
+  })
+}
+
+pub fn defeat(rival: Rival) -> Text { say("{rival.title} wins this one.") }
 
 pub fn rating(taken: Int, most: Int) -> Text {
   tiles = taken.with_noun("tile", "tiles")

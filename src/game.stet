@@ -2,12 +2,12 @@
 import random
 import ./command { General, Repairing, Tying }
 import ./design { Design }
-import ./evidence { Checks, Evidence }
 import ./levels { Level }
 import ./picture
 import ./postmortem
 import ./repair { Repair, Rival }
-import ./tiles { Tile, Tiles, are_lettered, has, is_within, members }
+import ./tiles { Tiles, are_lettered, is_within, members }
+import ./turn { is_played }
 import ./weakness { is_allowed }
 import ./words { say }
 
@@ -64,36 +64,6 @@ spec fn has_started(before: Game, after: Game, rival: Rival) -> Bool {
     and repair.evidence.hidden == repair.erased
     and repair.slips == 0
     and repair.hinted == 0
-}
-
-// The tile is restored unless it's unrecoverable, and it's a slip if the light is the wrong one.
-spec fn is_answered(before: Repair, after: Repair, tile: Int, is_lit: Bool) -> Bool {
-  0 <= tile < 32
-    and has(after.evidence.hidden, tile) == before.start.disputes(tile)
-    and has(after.slips, tile) == (has(before.slips, tile) or before.start.rules_out(tile, is_lit))
-}
-
-spec fn is_untouched(before: Repair, after: Repair, tile: Int) -> Bool {
-  0 <= tile < 32
-    and has(after.evidence.hidden, tile) == has(before.evidence.hidden, tile)
-    and has(after.slips, tile) == has(before.slips, tile)
-}
-
-// `lit` and `dark` answer for just the tiles that they name, if those are all erased. Nothing else
-// restores a tile or counts as a slip.
-spec fn is_played(before: Repair, after: Repair, action: Repairing) -> Bool {
-  identical(after.start, before.start)
-    and after.rival == before.rival
-    and after.is_replay == before.is_replay
-    and every tile in 0..32 {
-      if action is :mark(named, is_lit)
-          and is_within(named, before.evidence.hidden)
-          and has(named, tile) {
-        is_answered(before, after, tile, is_lit)
-      } else {
-        is_untouched(before, after, tile)
-      }
-    }
 }
 
 pub fn Game.new(levels: [Level], level: Size, seed: u64) -> Game {
@@ -279,6 +249,8 @@ fn Game.run_repairing(edit self, take repair: Repair, action: Repairing) -> Text
   proved require is_fair(@design, repair) and @last_puzzle is some(puzzle) and is_of(repair, puzzle)
   claim if has_moved_on(old self, self) { (old @design).survives() and repair.rival is :opponent }
 
+  claim turn.play(_, repair, action) called
+
   // The repair ends at `done` or with its last tile, and otherwise carries over to the next line.
   claim before Game.finish(_, ended) {
     is_played(repair, ended, action) and (action is :done or ended.evidence.hidden == 0)
@@ -289,82 +261,10 @@ fn Game.run_repairing(edit self, take repair: Repair, action: Repairing) -> Text
     is_played(repair, next, action) and action is not :done and next.evidence.hidden != 0
   }
 
-  // Asking for a hint gets one, as long as some tile can be recovered.
-  claim every tile in 0..32 {
-    if action is :hint
-        and has(repair.evidence.hidden, tile)
-        and not repair.evidence.disputes(tile) {
-      words.hint(repair.evidence) called
-    }
-  }
-
-  reply = match action {
-    :mark(tiles, is_lit) => mark(@design, edit repair, tiles, is_lit)
-    :mix(checks) => mix(@design, repair, checks)
-    :hint => hint(edit repair)
-    :done => ""
-  }
-
+  reply = turn.play(@design, edit repair, action)
   if action is :done or repair.evidence.hidden == 0 { return reply + @finish(repair) }
   @repair = repair
   reply
-}
-
-fn mark(design: Design, edit repair: Repair, tiles: Tiles, is_lit: Bool) -> Text {
-  proved require design.allows(repair.start) and are_lettered(tiles)
-  claim is_played(old repair, repair, :mark(tiles, is_lit))
-
-  design.round.check_on_row(tiles) catch reason { return words.refusal(design, reason) }
-
-  before = repair.evidence.hidden
-  if tiles & ~before != 0 { return words.already_visible(tiles & ~before) }
-
-  var reply = ""
-  named = members(tiles)
-  for at, tile in named {
-    invariant every later in named[at..] { has(repair.evidence.hidden, later) }
-    invariant every other in 0..32 {
-      if named[..at].has(other) {
-        is_answered(old repair, repair, other, is_lit)
-      } else {
-        is_untouched(old repair, repair, other)
-      }
-    }
-
-    // No tile is named twice, so answering this one leaves the later ones erased.
-    prove every later in named[at + 1..] { tile < later < 32 }
-    reply.add(mark_one(edit repair, tile, is_lit))
-  }
-
-  if repair.evidence.hidden != before { reply.add("\n{picture.of_evidence(repair.evidence)}\n") }
-  reply
-}
-
-fn mark_one(edit repair: Repair, tile: Tile, is_lit: Bool) -> Text {
-  proved require has(repair.evidence.hidden, tile)
-  claim identical(repair.start, old repair.start)
-  claim is_answered(old repair, repair, tile, is_lit)
-  claim every other in 0..32 {
-    if other != tile { is_untouched(old repair, repair, other) }
-  }
-
-  match repair.answer(tile, is_lit) {
-    :right(_) => words.right_answer(tile, is_lit)
-    :wrong(step) => words.slip(repair.evidence, step)
-    :guess(twins) => words.guess + postmortem.of_twins(repair.evidence, [twins])
-  }
-}
-
-fn mix(design: Design, repair: Repair, checks: Checks) -> Text {
-  proved require design.allows(repair.start)
-
-  design.check_tied(checks) catch reason { return words.refusal(design, reason) }
-  "\n{picture.of_mix(repair.evidence, checks)}\n"
-}
-
-fn hint(edit repair: Repair) -> Text {
-  given = repair.hint() else return words.no_hint
-  words.hint(repair.evidence, given)
 }
 
 // Unless they win the round, the player keeps their threads for another try.

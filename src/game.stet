@@ -6,6 +6,7 @@ import ./levels { Level }
 import ./picture
 import ./postmortem
 import ./repair { Repair, Rival }
+import ./stakes { Stakes, can_win_round, is_fair }
 import ./tiles { Tiles, are_lettered, is_within, members }
 import ./turn { is_played }
 import ./weakness { is_allowed }
@@ -43,13 +44,6 @@ spec fn is_of(repair: Repair, puzzle: Puzzle) -> Bool {
   repair.rival == puzzle.rival
     and repair.erased == puzzle.erased
     and repair.start.fits(puzzle.board)
-}
-
-// A friend may make any erasure that the round allows. The opponent makes the worst, except in a
-// replay, since the threads may have been retied.
-spec fn is_fair(design: Design, repair: Repair) -> Bool {
-  design.allows(repair.start)
-    and if repair.rival is :opponent and not repair.is_replay { design.faces(repair.start) }
 }
 
 spec fn has_moved_on(before: Game, after: Game) -> Bool {
@@ -247,7 +241,7 @@ fn Game.start_repair(edit self, board: Tiles, repair: Repair) -> Text {
 fn Game.run_repairing(edit self, take repair: Repair, action: Repairing) -> Text {
   proved require if action is :mark(named, _) { are_lettered(named) }
   proved require is_fair(@design, repair) and @last_puzzle is some(puzzle) and is_of(repair, puzzle)
-  claim if has_moved_on(old self, self) { (old @design).survives() and repair.rival is :opponent }
+  claim if has_moved_on(old self, self) { can_win_round(old @design, repair) }
 
   claim turn.play(_, repair, action) called
 
@@ -270,10 +264,10 @@ fn Game.run_repairing(edit self, take repair: Repair, action: Repairing) -> Text
 // Unless they win the round, the player keeps their threads for another try.
 fn Game.finish(edit self, repair: Repair) -> Text {
   proved require is_fair(@design, repair)
-  spec wins_round = repair.is_won() and repair.rival is :opponent and (old @design).survives()
+  spec wins_round = repair.is_won() and can_win_round(old @design, repair)
   claim (Game.win called) == wins_round
   claim if not old @is_over { has_moved_on(old self, self) == wins_round }
-  claim if has_moved_on(old self, self) { (old @design).survives() and repair.rival is :opponent }
+  claim if has_moved_on(old self, self) { can_win_round(old @design, repair) }
   claim @repair is none and (wins_round or @design == old @design)
 
   // Every defeat gets a report, and it's of this repair.
@@ -283,21 +277,19 @@ fn Game.finish(edit self, repair: Repair) -> Text {
 
   // Threads with a weakness that loses tiles are never called strong enough.
   claim if postmortem.declare_strong called { (old @design).survives() }
-  claim before postmortem.of_defeat(_, is_cleared) {
-    is_cleared == (repair.rival is :opponent and (old @design).survives())
-  }
+  claim before postmortem.of_defeat(_, judged) { judged.are_right(old @design, repair) }
 
   @repair = none
-  is_held_off = postmortem.holds_off_opponent(@design, repair)
-  if repair.is_won() and is_held_off { return @win() }
+  stakes = Stakes.of(@design, repair)
+  if repair.is_won() and stakes is :round { return @win() }
 
   outcome = if repair.is_won() {
     words.won_only_repair(repair.rival)
   } else {
-    words.defeat(repair.rival) + postmortem.of_defeat(repair, is_held_off)
+    words.defeat(repair.rival) + postmortem.of_defeat(repair, stakes)
   }
 
-  outcome + postmortem.postscript(@design, repair, is_held_off) + "\n" + words.try_again + @scene()
+  outcome + postmortem.postscript(@design, repair, stakes) + "\n" + words.try_again + @scene()
 }
 
 fn Game.win(edit self) -> Text {

@@ -1,35 +1,17 @@
-// Shows the weakness behind a defeat. This is the only place where a tile is called unrecoverable.
-import ./design { Design, one_attack_tests_them_all }
-import ./evidence {
-  Evidence, decisive_unless_tiles_are_lost, disputed_tiles_are_lost, fits_differ_blindly,
-}
+// Reports on a repair that didn't win the round. It shows the weakness behind a defeat and, win or
+// lose, how the erasure compares with the others. This is the only place where a tile is called
+// unrecoverable.
+import ./design { Design }
+import ./evidence { Evidence, fits_differ_blindly }
 import ./picture
 import ./repair { Repair }
-import ./solver { Deduction, Twins, is_explained }
+import ./solver { Deduction, Twins, disputed, is_explained }
+import ./stakes { Stakes }
 import ./tiles { Tiles, are_lettered, has, is_single }
 import ./weakness { is_blind, is_stall, is_stuck, lost_tiles }
 import ./words { say, tile_list }
 
-// Whether the repair is the opponent's, and the threads survive every erasure that the round
-// allows.
-pub fn holds_off_opponent(design: Design, repair: Repair) -> Bool {
-  proved require if repair.rival is :opponent and not repair.is_replay {
-    design.faces(repair.start)
-  }
-
-  claim result == (repair.rival is :opponent and design.survives())
-
-  if repair.rival is :friend { return false }
-  if repair.is_replay { return design.most_lost() == 0 }
-
-  // This needs no search, since `go` has already made the worst erasure.
-  proof one_attack_tests_them_all(design, repair.start)
-  proof decisive_unless_tiles_are_lost(repair.start)
-  taken_for_good(repair) == 0
-}
-
-// `is_held_off` is the answer of `holds_off_opponent`, here and in the postscript.
-pub fn of_defeat(repair: Repair, is_held_off: Bool) -> Text {
+pub fn of_defeat(repair: Repair, stakes: Stakes) -> Text {
   // Every tile that's lost is declared, and no other.
   claim every tile in 0..32 {
     if repair.evidence.disputes(tile) { declare_unrecoverable called }
@@ -60,8 +42,9 @@ pub fn of_defeat(repair: Repair, is_held_off: Bool) -> Text {
   claim before declare_stuck() { declare_missed never called }
 
   // The threads are cleared of blame just when they lost nothing.
-  claim (declare_strong called) == (repair.evidence.is_decisive() and is_held_off)
-  claim (declare_strong_for_erasure called) == (repair.evidence.is_decisive() and not is_held_off)
+  claim (declare_strong called) == (repair.evidence.is_decisive() and stakes is :round)
+  claim (declare_strong_for_erasure called)
+    == (repair.evidence.is_decisive() and stakes is not :round)
 
   prove are_lettered(repair.erased) and are_lettered(repair.slips)
   evidence = repair.evidence
@@ -76,33 +59,32 @@ pub fn of_defeat(repair: Repair, is_held_off: Bool) -> Text {
 
   if repair.slips != 0 { report.add(say("You slipped on {tile_list(repair.slips)}.")) }
   if twins.is_empty() {
-    report.add(if is_held_off { declare_strong() } else { declare_strong_for_erasure() })
+    report.add(if stakes is :round { declare_strong() } else { declare_strong_for_erasure() })
   }
 
   report
 }
 
 // Compares a repair's erasure with the others that the round allows.
-pub fn postscript(design: Design, repair: Repair, is_held_off: Bool) -> Text {
-  proved require design.allows(repair.start)
-  proved require is_held_off == (repair.rival is :opponent and design.survives())
-  claim (words.rating called) == (repair.rival is :friend)
+pub fn postscript(design: Design, repair: Repair, stakes: Stakes) -> Text {
+  proved require design.allows(repair.start) and stakes.are_right(design, repair)
+  claim (words.rating called) == (stakes is :friendly)
   claim before words.rating(taken, most) {
     taken == lost_tiles(design.threads, repair.erased).count_ones() and design.loses_at_worst(most)
   }
 
   // Only the opponent's report has the last line of the odds, and only if it can take tiles for
   // good.
-  claim (words.survival called) == (repair.rival is :opponent and not design.survives())
+  claim (words.survival called) == (stakes is :weak_threads)
   claim before words.survival(odds) {
     odds.size == min(design.round.erasures, design.round.tiles)
       and odds.are_exact(design.round.row(), design.threads)
   }
 
-  match repair.rival {
-    :friend => words.rating(taken_for_good(repair).count_ones(), design.most_lost())
-    :opponent => {
-      if is_held_off { return "" }
+  match stakes {
+    :round => ""
+    :friendly => words.rating(repair.taken_for_good().count_ones(), design.most_lost())
+    :weak_threads => {
       all = design.odds()
       words.survival(all[all.size - 1])
     }
@@ -184,29 +166,4 @@ fn why_unnoticed(spot: Tiles) -> Text {
   }
 
   "each check holds an even number of {names}, so flipping them all changes none."
-}
-
-fn taken_for_good(repair: Repair) -> Tiles {
-  claim result == lost_tiles(repair.start.threads(), repair.erased)
-
-  taken = disputed(solver.all_twins(repair.evidence))
-  spec lost = lost_tiles(repair.start.threads(), repair.erased)
-  prove every tile in 0..32 { has(taken, tile) == has(lost, tile) } by {
-    prove has(taken, tile) == repair.evidence.disputes(tile)
-    prove repair.evidence.disputes(tile) == repair.start.disputes(tile)
-    disputed_tiles_are_lost(repair.start, tile)
-  }
-
-  taken
-}
-
-fn disputed(twins: [Twins]) -> Tiles {
-  claim every tile in 0..32 {
-    has(result, tile) == any pair in twins { has(pair.first, tile) != has(pair.second, tile) }
-  }
-
-  var tiles: Tiles = 0
-  for pair in twins { tiles |= pair.disputed() }
-
-  tiles
 }

@@ -6,7 +6,7 @@ import ./tiles { row_of }
 test "each lost tile is shown with two boards, and the reason" {
   // No check holds a, b and c are in the same one, and d, e and f form a ring.
   repair = Repair(:opponent, observe(0x7f, 0x40, [0b100_0110, 0b01_1000, 0b11_0000], 0x3f))
-  expect of_defeat(repair, is_held_off: false) == """
+  expect of_defeat(repair, :weak_threads) == """
     Unrecoverable: a, b, c, d, e and f. These boards disagree, and each fits every
     visible tile and every check.
 
@@ -27,7 +27,7 @@ test "each lost tile is shown with two boards, and the reason" {
 
 test "a stall that mixing would have broken isn't called unrecoverable" {
   repair = Repair(:opponent, observe(0b111, 0b101, [0b011, 0b110, 0b111], 0b111))
-  expect of_defeat(repair, is_held_off: true) == """
+  expect of_defeat(repair, :round) == """
     Erasing a, b and c left no check with just one unknown, so the way in was to
     mix checks.
     You could still have restored a, b and c. The mix of checks 1 and 3 holds c,
@@ -40,10 +40,12 @@ test "a stall that mixing would have broken isn't called unrecoverable" {
 test "lost, missed and mistaken tiles are told apart" {
   var repair = Repair(:opponent, observe(0b111, 0, [0b001, 0b010], 0b111))
   _ = repair.answer(0, true)
-  report = of_defeat(repair, is_held_off: false)
+  report = of_defeat(repair, :weak_threads)
   expect report.starts_with("Unrecoverable: c. ")
   expect report.contains("could still have restored b. ") and report.ends_with("slipped on a.\n")
 }
+
+fn random_stakes(edit rng: random.Rng) -> Stakes { Stakes.all[rng.below(Stakes.all.size)] }
 
 // Reads the boards back from a report's picture.
 fn drawn_boards(report: Str) -> List<Tiles> {
@@ -64,7 +66,7 @@ test "the tiles that a report names are those that its drawn boards dispute" (se
   board = model.random_mask(edit rng, count)
   erased = model.random_mask(edit rng, count) | model.random_mask(edit rng, count)
   repair = Repair(:opponent, observe(row_of(count), board, threads, erased))
-  report = of_defeat(repair, is_held_off: rng.chance(0.5))
+  report = of_defeat(repair, random_stakes(edit rng))
   boards = drawn_boards(report)
   lost = model.disputed(boards)
 
@@ -101,7 +103,7 @@ test "a report names the weakness that the erasure found, however far the repair
     play_badly(edit rng, edit repair)
     if repair.is_won() { continue }
 
-    report = of_defeat(repair, is_held_off: rng.chance(0.5))
+    report = of_defeat(repair, random_stakes(edit rng))
     lost = model.lost_tiles(unnoticed, erased)
     needs_a_mix = lost == 0 and model.is_stall(threads, erased)
     expect report.replace("\n", " ").contains("no check with just one unknown") == needs_a_mix

@@ -1,10 +1,10 @@
 // The second half of a round, in which the player restores tiles. Answers are judged by the
 // evidence and not by the erased lights, so a reply gives nothing away, and a lucky guess can't
 // restore an unrecoverable tile.
-import ./evidence { Evidence }
+import ./evidence { Evidence, disputed_tiles_are_lost }
 import ./solver { Deduction, Twins, follows, is_explained }
 import ./tiles { Tile, Tiles, bit, has, is_single, is_within }
-import ./weakness { is_stall, is_stuck }
+import ./weakness { is_stall, is_stuck, lost_tiles }
 
 // Whoever chose the erasure.
 pub table Rival | title: Str {
@@ -57,6 +57,9 @@ pub fn Repair.new(rival: Rival, evidence: Evidence, is_replay: Bool = false) -> 
 
   Repair { rival, is_replay, evidence, erased: evidence.hidden, start: proof_only(evidence) }
 }
+
+// Whether the opponent chose this erasure for these very threads, as it does at `go`.
+pub fn Repair.is_fresh_attack(self) -> Bool { @rival is :opponent and not @is_replay }
 
 // A wrong answer counts as a slip, and the tile is put right so that it misleads no later step.
 pub fn Repair.answer(edit self, tile: Tile, is_lit: Bool) -> Answer {
@@ -132,6 +135,21 @@ pub fn Repair.is_stuck(self) -> Bool {
   claim result == is_stuck(@evidence.threads(), @evidence.hidden)
 
   not @evidence.checks.any(check => is_single(check.tiles & @evidence.hidden))
+}
+
+// The erased tiles that are unrecoverable.
+pub fn Repair.taken_for_good(self) -> Tiles {
+  claim result == lost_tiles(@start.threads(), @erased)
+
+  taken = solver.disputed(solver.all_twins(@evidence))
+  spec lost = lost_tiles(@start.threads(), @erased)
+  prove every tile in 0..32 { has(taken, tile) == has(lost, tile) } by {
+    prove has(taken, tile) == @evidence.disputes(tile)
+    prove @evidence.disputes(tile) == @start.disputes(tile)
+    disputed_tiles_are_lost(@start, tile)
+  }
+
+  taken
 }
 
 pub fn Repair.is_won(self) -> Bool {

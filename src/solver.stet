@@ -44,6 +44,18 @@ pub spec fn unknowns_in(evidence: Evidence, checks: Checks) -> Tiles {
 // The tiles that the two boards disagree about.
 pub fn Twins.disputed(self) -> Tiles { @first ^ @second }
 
+// The tiles that any of these pairs disagree about.
+pub fn disputed(twins: [Twins]) -> Tiles {
+  claim every tile in 0..32 {
+    has(result, tile) == any pair in twins { has(pair.first, tile) != has(pair.second, tile) }
+  }
+
+  var tiles: Tiles = 0
+  for pair in twins { tiles |= pair.disputed() }
+
+  tiles
+}
+
 // What the chosen checks settle when they're added up, if that leaves just one unknown.
 pub fn deduce(evidence: Evidence, checks: Checks) -> Deduction? {
   claim if result is some(deduction) { follows(evidence, deduction) }

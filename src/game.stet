@@ -1,6 +1,6 @@
 // The whole game as a value, which answers each line that the player types with text to print.
 import random
-import ./command { General, Repairing, Tying }
+import ./command { Command, General, Repairing, Tying }
 import ./design { Design }
 import ./levels { Level }
 import ./picture
@@ -50,6 +50,59 @@ spec fn has_moved_on(before: Game, after: Game) -> Bool {
   after.level != before.level or after.is_over != before.is_over
 }
 
+// Except by skip or quit, the player only gets past a round by a repair that can win it.
+spec fn moves_on_fairly(before: Game, typed: Command, after: Game) -> Bool {
+  if has_moved_on(before, after) and typed is not :general(:skip | :quit) {
+    before.repair is some(repair) and can_win_round(before.design, repair)
+  }
+}
+
+// Each level starts with its first tip, and only a tip that's given counts as asking. It costs
+// nothing, and changes no threads or lights.
+spec fn keeps_track_of_tips(before: Game, typed: Command, after: Game) -> Bool {
+  gets_tip = before.repair is none and typed is :tying(:tip)
+  after.has_had_tip == (after.level == before.level and (before.has_had_tip or gets_tip))
+    and if gets_tip { identical(after, Game { ..before, has_had_tip: true }) }
+}
+
+// `go` faces the opponent, a friend erases just the tiles named, and `again` starts the latest
+// puzzle afresh. If the round doesn't allow that erasure, or there's no puzzle, nothing changes.
+spec fn sets_the_right_puzzle(before: Game, typed: Command, after: Game) -> Bool {
+  if before.repair is none and typed is :tying(action) {
+    round = before.design.round
+    match action {
+      :go => has_started(before, after, :opponent) and after.repair?.is_replay == false
+      :erase(named) if is_allowed(round.row(), round.erasures, named) =>
+        has_started(before, after, :friend) and after.repair?.erased == named
+      :again if before.last_puzzle is some(puzzle) => has_started(before, after, puzzle.rival)
+        and after.repair is some(replay)
+        and is_of(replay, puzzle)
+      :erase(_) | :again => identical(after, before)
+      else => true
+    }
+  }
+}
+
+// Each level starts with no puzzle. Only `go` and `erase` bring another, or use up any lights.
+spec fn saves_lights_and_puzzle(before: Game, typed: Command, after: Game) -> Bool {
+  if typed is not :tying(:go | :erase(_)) {
+    identical(after.lights, before.lights)
+      and after.last_puzzle == if after.level == before.level { before.last_puzzle } else { none }
+  }
+}
+
+// A repair carries over from one of its commands to the next. Any other command leaves it alone,
+// except for skip and quit.
+spec fn keeps_progress(before: Game, typed: Command, after: Game) -> Bool {
+  if before.repair is some(repair) {
+    match typed {
+      :repairing(action) => if after.repair is some(next) { is_played(repair, next, action) }
+      :general(:skip | :quit) => true
+      else => identical(after, before)
+    }
+  }
+}
+
 // A repair has just begun, with the same threads.
 spec fn has_started(before: Game, after: Game, rival: Rival) -> Bool {
   after.design == before.design
@@ -73,81 +126,29 @@ pub fn Game.prompt(self) -> Str {
 }
 
 pub fn Game.respond(edit self, line: Str) -> Text {
-  // Except by skip or quit, the player only gets past a round with checks that survive every
-  // erasure that it allows.
-  claim if has_moved_on(old self, self) {
-    (old @design).survives() or command.parse(line) returns :general(:skip | :quit)
-  }
-
-  // A line that can't be read changes nothing.
-  claim if command.parse(line) fails _ { identical(self, old self) }
-
-  // A repair's commands are played on it, as they were read.
-  claim every action: Repairing {
-    if old @repair is some(repair) and command.parse(line) returns :repairing(action) {
-      Game.run_repairing(_, repair, action) called
-        and (Game.finish called) == (@repair is none)
-        and if @repair is some(next) { is_played(repair, next, action) }
-    }
-  }
-
-  // Any other line leaves it alone, except for skip and quit.
-  claim if old @repair is not none {
-    identical(self, old self) or command.parse(line) returns :repairing(_) | :general(:skip | :quit)
-  }
-
-  // Each level starts with its first tip, and only a tip that's given counts as asking.
-  spec gets_tip = old @repair is none and command.parse(line) returns :tying(:tip)
-  claim @has_had_tip == (@level == old @level and (old @has_had_tip or gets_tip))
-  claim (Game.next_tip called) == gets_tip
-  claim after Game.next_tip(_) returned tip { say(tip) called }
-
-  // A tip costs nothing, and changes no threads or lights.
-  claim if gets_tip { identical(self, Game { ..old self, has_had_tip: true }) }
-
-  // A friend erases just the tiles named. If the round doesn't allow that, nothing changes.
-  claim every named: Tiles {
-    if old @repair is none and command.parse(line) returns :tying(:erase(named)) {
-      if is_allowed(@design.round.row(), @design.round.erasures, named) {
-        has_started(old self, self, :friend) and @repair?.erased == named
-      } else {
-        identical(self, old self)
-      }
-    }
-  }
-
-  claim if old @repair is none and command.parse(line) returns :tying(:go) {
-    has_started(old self, self, :opponent) and @repair?.is_replay == false
-  }
-
-  // A replay starts the latest puzzle afresh, with the same threads. With none, nothing changes.
-  claim if old @repair is none and command.parse(line) returns :tying(:again) {
-    if old @last_puzzle is some(puzzle) {
-      has_started(old self, self, puzzle.rival)
-        and @repair is some(replay)
-        and is_of(replay, puzzle)
-    } else {
-      identical(self, old self)
-    }
-  }
-
-  // Each level starts with no puzzle. Only `go` and `erase` bring another, or use up any lights.
-  spec asks_for_lights = command.parse(line) returns :tying(:go | :erase(_))
-  claim asks_for_lights or identical(@lights, old @lights)
-  claim asks_for_lights
-    or @last_puzzle == if @level == old @level { old @last_puzzle } else { none }
-
-  // Asking for the odds changes nothing.
-  claim if command.parse(line) returns :tying(:odds) { identical(self, old self) }
-
-  // Beating a friend never gets the player past a round, however strong their threads are.
-  claim if has_moved_on(old self, self) {
-    (old @repair)?.rival == :opponent or command.parse(line) returns :general(:skip | :quit)
-  }
-
   // No line can hang or crash the game. The searches recurse, a level for each tile.
   claim never panics except ["deep recursion"]
   claim terminates
+
+  // A line that can't be read changes nothing, and nor does asking for the odds.
+  claim if command.parse(line) fails _ { identical(self, old self) }
+  claim if command.parse(line) returns :tying(:odds) { identical(self, old self) }
+
+  // Every command keeps the rules about rounds, tips, puzzles and repairs.
+  claim if command.parse(line) returns typed { moves_on_fairly(old self, typed, self) }
+  claim if command.parse(line) returns typed { keeps_track_of_tips(old self, typed, self) }
+  claim if command.parse(line) returns typed { sets_the_right_puzzle(old self, typed, self) }
+  claim if command.parse(line) returns typed { saves_lights_and_puzzle(old self, typed, self) }
+  claim if command.parse(line) returns typed { keeps_progress(old self, typed, self) }
+
+  // A tip is given just when it's asked for while tying.
+  claim (Game.next_tip called) == (old @repair is none and command.parse(line) returns :tying(:tip))
+  claim after Game.next_tip(_) returned tip { say(tip) called }
+
+  // A repair's commands are played on it, as they were read, and it only ends by being finished.
+  claim if old @repair is some(repair) and command.parse(line) returns :repairing(action) {
+    Game.run_repairing(_, repair, action) called and (Game.finish called) == (@repair is none)
+  }
 
   parsed = command.parse(line) catch mistake { return say(mistake.message) }
   match parsed {
@@ -241,9 +242,8 @@ fn Game.start_repair(edit self, board: Tiles, repair: Repair) -> Text {
 fn Game.run_repairing(edit self, take repair: Repair, action: Repairing) -> Text {
   proved require if action is :mark(named, _) { are_lettered(named) }
   proved require is_fair(@design, repair) and @last_puzzle is some(puzzle) and is_of(repair, puzzle)
-  claim if has_moved_on(old self, self) { can_win_round(old @design, repair) }
-
-  claim turn.play(_, repair, action) called
+  claim turn.play(_, _, action) called
+  claim before turn.play(_, played) { identical(played, repair) }
 
   // The repair ends at `done` or with its last tile, and otherwise carries over to the next line.
   claim before Game.finish(_, ended) {
@@ -266,9 +266,13 @@ fn Game.finish(edit self, repair: Repair) -> Text {
   proved require is_fair(@design, repair)
   spec wins_round = repair.is_won() and can_win_round(old @design, repair)
   claim (Game.win called) == wins_round
-  claim if not old @is_over { has_moved_on(old self, self) == wins_round }
-  claim if has_moved_on(old self, self) { can_win_round(old @design, repair) }
-  claim @repair is none and (wins_round or @design == old @design)
+  claim if wins_round {
+    has_moved_on(old self, self) or old @is_over
+  } else {
+    not has_moved_on(old self, self) and @design == old @design
+  }
+
+  claim @repair is none
 
   // Every defeat gets a report, and it's of this repair.
   claim repair.is_won() or postmortem.of_defeat called

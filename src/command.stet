@@ -1,6 +1,6 @@
 // Reads the lines that the player types.
 import ./evidence { Checks }
-import ./tiles { Tiles, are_lettered, bit, max_tiles }
+import ./tiles { Tile, Tiles, are_lettered, bit, max_tiles }
 
 pub type Command = general(General) | tying(Tying) | repairing(Repairing)
 
@@ -34,7 +34,8 @@ pub fn parse(line: Str) -> Command {
     are_lettered(named)
   }
 
-  words = line.lower_ascii().words().map(word => copy word)
+  lowered = line.lower_ascii()
+  words = lowered.words().list()
   [verb, ..] = words else return :general(:show)
   rest = words[1..].join(" ")
   match verb {
@@ -68,24 +69,63 @@ table one_word(verb: Str) -> Command? {
   else             => none
 }
 
-// The text is in lower case. The game never writes a list as one of the words that are refused,
-// since it puts letters in order, each once.
-fn parse_tiles(text: Str) -> Tiles {
-  spaced = text.replace(",", " ")
-  if spaced.words().any(word => word is "lit" | "dark") { fail Mistake.two_answers }
-  if spaced.words().any(word => word is "all" | "to") { fail Mistake.bad_tiles }
-  tiles.parse(text) else fail Mistake.bad_tiles
+// Goes through a list of tiles or checks, which is in lower case by now. Spaces and commas set its
+// items apart, and so does the word "and".
+fn for_each_item<E>(list: Str, visit: fn(Str) fails E) {
+  for item in list.replace(",", " ").words() {
+    if item != "and" { visit(item) }
+  }
 }
 
+// Reads letters and ranges in any order, such as "abd", "a b d", "a-d, g" or "a and b". The game
+// never writes a list as one of the words that are refused, since it puts letters in order, each
+// once.
+fn parse_tiles(list: Str) -> Tiles {
+  claim if succeeds { are_lettered(result) and result != 0 }
+
+  for_each_item(list, item => if item is "lit" | "dark" { fail Mistake.two_answers })
+
+  var named: Tiles = 0
+  for_each_item(list, item => {
+    invariant are_lettered(named)
+
+    if item is "all" | "to" { fail Mistake.bad_tiles }
+    named |= parse_letters(item) else fail Mistake.bad_tiles
+  })
+
+  if named == 0 { fail Mistake.bad_tiles }
+  named
+}
+
+// Reads one item, such as "abd" or "b-dg".
+fn parse_letters(item: Str) -> Tiles? {
+  claim if result is some(named) { are_lettered(named) }
+
+  var named: Tiles = 0, at = 0
+  while at < item.size {
+    invariant are_lettered(named)
+
+    is_range = item.get(at + 1) == '-'
+    first = try parse_letter(item[at])
+    last = if is_range { try parse_letter(try item.get(at + 2)) } else { first }
+    if last < first { return none }
+    named |= bit(last + 1) - bit(first)
+    at += if is_range { 3 } else { 1 }
+  }
+
+  named
+}
+
+fn parse_letter(byte: u8) -> Tile? { Tile.of(Int(byte) - 'a') }
+
 // A repeated number is refused, since mixing a check with itself would cancel it.
-fn parse_checks(text: Str) -> Checks {
+fn parse_checks(list: Str) -> Checks {
   var checks: Checks = 0
-  for word in text.replace(",", " ").words() {
-    if tiles.is_and(word) { continue }
-    number = word.to_int() else fail Mistake.bad_checks
+  for_each_item(list, item => {
+    number = item.to_int() else fail Mistake.bad_checks
     if not (1 <= number <= max_tiles) or tiles.has(checks, number - 1) { fail Mistake.bad_checks }
     checks |= bit(number - 1)
-  }
+  })
 
   if checks == 0 { fail Mistake.bad_checks }
   checks

@@ -1,3 +1,10 @@
+// The tiles that a list names, or none if it's refused as unreadable.
+pub fn tiles_in(list: Str) -> Tiles? {
+  parsed = parse("tie {list}") catch :bad_tiles { return none }
+  :tying(:tie(named)) = parsed else panic("tie was read as another command")
+  named
+}
+
 test parse {
   "tie abd"       => :tying(:tie(0b1011))
   "  TIE\ta-c  e" => :tying(:tie(0b1_0111))
@@ -12,6 +19,26 @@ test parse {
   "mix 3,1"       => :repairing(:mix(0b101))
   ""              => :general(:show)
   "exit"          => :general(:quit)
+}
+
+test tiles_in {
+  "abd"     => 0b1011
+  "D b,a"   => 0b1011
+  "a AND b" => 0b11
+  "aa"      => 0b1
+  "b-dg"    => 0b100_1110
+  "a-z"     => 0x3ff_ffff
+  ""        => none
+  "d-b"     => none
+  "a-"      => none
+  "-a"      => none
+  "a1"      => none
+  "é"       => none
+}
+
+test "a set's letters read back as the same set" (mask: u32) {
+  named = (mask & tiles.longest_row) | bit(max_tiles - 1)
+  expect tiles_in(tiles.run_together(named)) == named
 }
 
 test "the whole word and counts as a comma, in capitals or not" {

@@ -1,3 +1,4 @@
+import ./command { tiles_in }
 import ./design { Design }
 import ./game { Game }
 import ./model
@@ -19,7 +20,7 @@ pub const solutions: List<List<Text>> = [
 fn solved(index: Int, extra_erasures: Int) -> Design {
   round = levels[index].round
   var design = Design(Round { ..round, erasures: round.erasures + extra_erasures })
-  threads = solutions[index].map(text => tiles.parse(text) else panic("a solution has a typo"))
+  threads = solutions[index].map(text => tiles_in(text) else panic("a solution has a typo"))
   if threads is [pattern] { design.slide(pattern) } else { design.tie(threads) }
   design
 }
@@ -53,7 +54,7 @@ test "one more erasure would beat each solution" {
 fn patterns_in(tip: Str) -> List<u32> {
   var named = model.named_tiles(tip)
   for word in tip.replace(",", " ").words() {
-    if word.has('-') { named |= tiles.parse(word) else panic("a tip has a typo") }
+    if word.has('-') { named |= tiles_in(word) else panic("a tip has a typo") }
   }
 
   [.., from, to] = tiles.members(named) else panic("a tip names both ends of its gap")

@@ -116,34 +116,3 @@ pub fn run_together(tiles: Tiles) -> Text {
 
   members(tiles).map(tile => letter(tile)).join("")
 }
-
-// In a list of tiles or checks, this word counts as a comma.
-pub fn is_and(word: Str) -> Bool { word.equals_no_case_ascii("and") }
-
-// Reads letters and ranges in any order, such as "abd", "a b d", "a-d, g" or "a and b".
-pub fn parse(text: Str) -> Tiles? {
-  claim if result is some(tiles) { are_lettered(tiles) and tiles != 0 }
-
-  var tiles: Tiles = 0
-  for word in text.replace(",", " ").words() {
-    invariant are_lettered(tiles)
-
-    if is_and(word) { continue }
-
-    var at = 0
-    while at < word.size {
-      invariant are_lettered(tiles)
-
-      is_range = word.get(at + 1) == '-'
-      first = try parse_letter(word[at])
-      last = if is_range { try parse_letter(try word.get(at + 2)) } else { first }
-      if last < first { return none }
-      tiles |= bit(last + 1) - bit(first)
-      at += if is_range { 3 } else { 1 }
-    }
-  }
-
-  if tiles == 0 { none } else { tiles }
-}
-
-fn parse_letter(byte: u8) -> Tile? { Tile.of(Int(byte.lower_ascii()) - 'a') }

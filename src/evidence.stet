@@ -1,7 +1,7 @@
 // What the player can see after an erasure. The erased lights aren't kept here, so nothing that's
 // worked out from Evidence can depend on them.
-import ./tiles { Tile, Tiles, bit, has, is_odd, is_within, longest_row, max_tiles }
-import ./weakness { is_blind, is_lost, lost_tiles }
+import ./tiles { Tile, Tiles, bit, has, is_odd, is_single, is_within, longest_row, max_tiles }
+import ./weakness { is_blind, is_lost, is_stall, lost_tiles }
 
 // The tiles that each check is tied to. More checks than tiles could tell nothing more.
 pub type Threads = List<Tiles> where it.size <= max_tiles
@@ -87,6 +87,13 @@ pub fn Evidence.fits(self, board: Tiles) -> Bool {
   board & ~@row == 0
     and board & ~@hidden == @lit
     and @checks.all(check => is_odd(board & check.tiles) == check.is_odd)
+}
+
+// Whether erasing just these tiles would leave no check with just one unknown.
+pub fn Evidence.stalls_on(self, unknowns: Tiles) -> Bool {
+  claim result == is_stall(@threads(), unknowns)
+
+  unknowns != 0 and not @checks.any(check => is_single(check.tiles & unknowns))
 }
 
 // Two boards that fit all the visible evidence disagree about this tile.

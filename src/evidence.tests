@@ -15,6 +15,11 @@ test "boards that differ only where nobody can tell leave the same evidence" {
   expect observe(0b1111, 0b0011, [0b0111, 0b1110], 0b0110) == sample()
 }
 
+test "a stall leaves some tiles unknown, and no check with just one of them" {
+  expect sample().stalls_on(0b0110)
+  expect not sample().stalls_on(each(u32(0), 0b0010, 0b0011))
+}
+
 test "tiles that two checks share cancel out" {
   expect sample().combine(0b11) == Check { tiles: 0b1001, is_odd: true }
   expect sample().combine(0b01) == Check { tiles: 0b0111, is_odd: false }

@@ -308,7 +308,7 @@ test "a defeat by a stall says that no check had just one unknown" {
   expect report.contains("Erasing e, f and g left no check with just one unknown")
 }
 
-test "a report says that the repair got stuck, unless it says that it began so" {
+test "a report says that the repair ended in a stall, unless it says that it began so" {
   var game = Game([custom_level(Round { tiles: 4, checks: 4, knots: 10, erasures: 4 })], 0, 1)
   _ = game.enter(["tie a", "tie bc", "tie cd", "tie bcd"])
   expect game.enter(["erase a-d", "lit a", "done"]).starts_with("""
@@ -325,7 +325,7 @@ test "a report says that the repair got stuck, unless it says that it began so" 
     """)
 }
 
-test "a report says that the repair got stuck, even if another tile was lost" {
+test "a report says that the repair ended in a stall, even if another tile was lost" {
   var game = Game([custom_level(Round { tiles: 5, checks: 3, knots: 7, erasures: 5 })], 0, 1)
   expect game.enter(["tie ab", "tie bc", "tie abc", "erase a-d", "done"]).contains("""
     Boards 1 and 2: no thread touches d.

@@ -9,7 +9,7 @@ import ./tiles {
   TileCount, Tiles, are_lettered, bit, has, is_single, is_within, lowest, max_tiles, members,
 }
 import ./weakness {
-  is_allowed, is_blind, is_stall, is_stuck, is_sum_of, is_worst, lost_tiles, union_of,
+  is_allowed, is_blind, is_stall, is_stall_or_empty, is_sum_of, is_worst, lost_tiles, union_of,
 }
 import ./blind_spots { BlindSpots }
 
@@ -128,7 +128,7 @@ fn search_stalls(
   allowance: TileCount,
   edit best: Tiles,
 ) {
-  proved require is_stuck(threads, reach)
+  proved require is_stall_or_empty(threads, reach)
   claim best == old best or is_allowed(reach, allowance, best) and is_stall(threads, best)
   claim if old best != 0 { best.count_ones() <= (old best).count_ones() }
   claim every stall: Tiles {
@@ -160,7 +160,7 @@ fn search_stalls(
   rest = stalled_part(threads, reach & ~tile)
   proof one_less_to_decide(reach, rest, taken, tile)
   prove every stall: Tiles {
-    if is_within(stall, reach) and is_within(taken, stall) and is_stuck(threads, stall) {
+    if is_within(stall, reach) and is_within(taken, stall) and is_stall_or_empty(threads, stall) {
       is_within(taken | tile, stall) or is_within(stall, rest)
     }
   } by {
@@ -174,8 +174,8 @@ fn search_stalls(
 // A check that holds one taken tile has to be blocked with a second. This returns the tiles that
 // could block the check with the fewest such choices, or none if no check needs blocking.
 fn fewest_blockers(threads: [Tiles], reach: Tiles, taken: Tiles) -> Tiles? {
-  proved require is_stuck(threads, reach) and is_within(taken, reach)
-  claim (result is none) == is_stuck(threads, taken)
+  proved require is_stall_or_empty(threads, reach) and is_within(taken, reach)
+  claim (result is none) == is_stall_or_empty(threads, taken)
   claim if result is some(choices) { choices != 0 and is_within(choices, reach & ~taken) }
 
   var fewest: Tiles? = none
@@ -191,16 +191,18 @@ fn fewest_blockers(threads: [Tiles], reach: Tiles, taken: Tiles) -> Tiles? {
 
 // What's still unknown once single checks have restored all that they can.
 fn stalled_part(threads: [Tiles], erased: Tiles) -> Tiles {
-  claim is_stuck(threads, result) and is_within(result, erased)
+  claim is_stall_or_empty(threads, result) and is_within(result, erased)
   claim every stall: Tiles {
-    if is_stuck(threads, stall) and is_within(stall, erased) { is_within(stall, result) }
+    if is_stall_or_empty(threads, stall) and is_within(stall, erased) { is_within(stall, result) }
   }
 
   var unknowns = erased
   loop {
     // No stall loses a tile to this, which is why the search may forget what's restored here.
     invariant every stall: Tiles {
-      if is_stuck(threads, stall) and is_within(stall, erased) { is_within(stall, unknowns) }
+      if is_stall_or_empty(threads, stall) and is_within(stall, erased) {
+        is_within(stall, unknowns)
+      }
     }
 
     decreases unknowns.count_ones()
@@ -213,16 +215,17 @@ fn stalled_part(threads: [Tiles], erased: Tiles) -> Tiles {
 
 // The tiles that are the only unknown of some check.
 inline fn ready_tiles(threads: [Tiles], unknowns: Tiles) -> Tiles {
-  claim is_within(result, unknowns) and (result == 0) == is_stuck(threads, unknowns)
+  claim is_within(result, unknowns) and (result == 0) == is_stall_or_empty(threads, unknowns)
   claim every stall: Tiles {
-    if is_stuck(threads, stall) and is_within(stall, unknowns) { stall & result == 0 }
+    if is_stall_or_empty(threads, stall) and is_within(stall, unknowns) { stall & result == 0 }
   }
 
   var ready: Tiles = 0
   for at, thread in threads {
-    invariant is_within(ready, unknowns) and (ready == 0) == is_stuck(threads[..at], unknowns)
+    invariant is_within(ready, unknowns)
+      and (ready == 0) == is_stall_or_empty(threads[..at], unknowns)
     invariant every stall: Tiles {
-      if is_stuck(threads, stall) and is_within(stall, unknowns) { stall & ready == 0 }
+      if is_stall_or_empty(threads, stall) and is_within(stall, unknowns) { stall & ready == 0 }
     }
 
     proof lone_unknowns_are_in_no_stall(thread, unknowns)

@@ -8,7 +8,7 @@ import ./repair { Repair }
 import ./solver { Deduction, Twins, disputed, is_explained }
 import ./stakes { Stakes }
 import ./tiles { Tiles, are_lettered, has, is_single }
-import ./weakness { is_blind, is_stall, is_stuck, lost_tiles }
+import ./weakness { is_blind, is_stall, lost_tiles }
 import ./words { say, tile_list }
 
 pub fn of_defeat(repair: Repair, stakes: Stakes) -> Text {
@@ -29,17 +29,17 @@ pub fn of_defeat(repair: Repair, stakes: Stakes) -> Text {
     }
   }
 
-  claim (declare_stall called)
+  claim (declare_stall_at_start called)
     == (repair.evidence.is_decisive() and is_stall(repair.start.threads(), repair.start.hidden))
-  claim before declare_stall(named) { named == repair.start.hidden }
+  claim before declare_stall_at_start(named) { named == repair.start.hidden }
 
   // Failing that, a player who could only have gone on by mixing is told so, before what they
   // missed.
-  claim (declare_stuck called)
+  claim (declare_stall_at_end called)
     == (declare_missed called
-      and declare_stall never called
-      and is_stuck(repair.evidence.threads(), repair.evidence.hidden))
-  claim before declare_stuck() { declare_missed never called }
+      and declare_stall_at_start never called
+      and is_stall(repair.evidence.threads(), repair.evidence.hidden))
+  claim before declare_stall_at_end() { declare_missed never called }
 
   // The threads are cleared of blame just when they lost nothing.
   claim (declare_strong called) == (repair.evidence.is_decisive() and stakes is :round)
@@ -49,12 +49,19 @@ pub fn of_defeat(repair: Repair, stakes: Stakes) -> Text {
   prove are_lettered(repair.erased) and are_lettered(repair.slips)
   evidence = repair.evidence
   twins = solver.all_twins(evidence)
+  lost = disputed(twins)
+  missed = evidence.hidden & ~lost
+  prove (lost == 0) == twins.is_empty() by {
+    if twins.size > 0 { prove has(lost, twins[0].disputed().trailing_zeros()) }
+  }
+
+  prove if missed != 0 { not evidence.disputes(missed.trailing_zeros()) }
+  prove if missed != 0 { missed.trailing_zeros() < tiles.max_tiles }
+  prove evidence.threads() == repair.start.threads()
   var report = if twins.is_empty() { "" } else { of_twins(evidence, twins) }
-  names_stall = twins.is_empty() and repair.began_stalled()
-  if names_stall { report.add(declare_stall(repair.erased)) }
+  report.add(of_stall(repair, lost, missed))
   if solver.next_step(evidence, evidence.hidden) is some(step) {
-    if repair.is_stuck() and not names_stall { report.add(declare_stuck()) }
-    report.add(declare_missed(evidence, evidence.hidden & ~disputed(twins), step))
+    report.add(declare_missed(evidence, missed, step))
   }
 
   if repair.slips != 0 { report.add(say("You slipped on {tile_list(repair.slips)}.")) }
@@ -63,6 +70,17 @@ pub fn of_defeat(repair: Repair, stakes: Stakes) -> Text {
   }
 
   report
+}
+
+// Names the stall that the repair began with, if no tile was lost. Failing that, it names one that
+// the repair ended in, if a tile could still be restored.
+fn of_stall(repair: Repair, lost: Tiles, missed: Tiles) -> Text {
+  evidence = repair.evidence
+  if lost == 0 and evidence.stalls_on(repair.erased) {
+    return declare_stall_at_start(repair.erased)
+  }
+
+  if missed != 0 and evidence.stalls_on(evidence.hidden) { declare_stall_at_end() } else { "" }
 }
 
 // Compares a repair's erasure with the others that the round allows.
@@ -127,7 +145,7 @@ fn declare_unrecoverable(evidence: Evidence, named: Tiles, boards: [Tiles]) -> T
   ) + "\n{picture.of_boards(evidence, boards)}\n"
 }
 
-fn declare_stall(erased: Tiles) -> Text {
+fn declare_stall_at_start(erased: Tiles) -> Text {
   proved require are_lettered(erased)
 
   say(
@@ -136,7 +154,7 @@ fn declare_stall(erased: Tiles) -> Text {
   )
 }
 
-fn declare_stuck() -> Text {
+fn declare_stall_at_end() -> Text {
   say("At the end no check had just one unknown, so the way on was to mix checks.")
 }
 

@@ -90,7 +90,7 @@ fn play_badly(edit rng: random.Rng, edit repair: Repair) {
   }
 }
 
-const stuck_line = "At the end no check had just one unknown, so the way on was to mix checks."
+const stall_at_end = "At the end no check had just one unknown, so the way on was to mix checks."
 
 test "a report names the weakness that the erasure found, however far the repair got" (seed: u64) {
   var rng = random.new(seed)
@@ -113,11 +113,11 @@ test "a report names the weakness that the erasure found, however far the repair
 
     // A player who can only go on by mixing is told so, and just once.
     hidden = repair.evidence.hidden
-    ends_stuck = hidden != lost and model.is_stall(threads, hidden)
+    ends_stalled = hidden != lost and model.is_stall(threads, hidden)
     expect report.replace("\n", " ").count("just one unknown")
-      == if needs_a_mix or ends_stuck { 1 } else { 0 }
-    expect report.contains("{stuck_line}\nYou could still have restored")
-      == (ends_stuck and not needs_a_mix)
+      == if needs_a_mix or ends_stalled { 1 } else { 0 }
+    expect report.contains("{stall_at_end}\nYou could still have restored")
+      == (ends_stalled and not needs_a_mix)
 
     if lost != 0 {
       expect named_tiles(between(report, "Unrecoverable: ", ".")) == lost

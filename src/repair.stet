@@ -4,7 +4,7 @@
 import ./evidence { Evidence, disputed_tiles_are_lost }
 import ./solver { Deduction, Twins, follows, is_explained }
 import ./tiles { Tile, Tiles, bit, has, is_single, is_within }
-import ./weakness { is_stall, is_stuck, lost_tiles }
+import ./weakness { is_stall_or_empty, lost_tiles }
 
 // Whoever chose the erasure.
 pub table Rival | title: Str {
@@ -44,7 +44,7 @@ pub data Hint { step: Deduction, is_worked: Bool }
 pub spec fn is_true_hint(evidence: Evidence, step: Deduction) -> Bool {
   follows(evidence, step)
     and is_explained(evidence, step)
-    and (is_single(step.checks) or is_stuck(evidence.threads(), evidence.hidden))
+    and (is_single(step.checks) or is_stall_or_empty(evidence.threads(), evidence.hidden))
 }
 
 pub fn Repair.new(rival: Rival, evidence: Evidence, is_replay: Bool = false) -> Repair {
@@ -121,20 +121,6 @@ pub fn Repair.hint(edit self) -> Hint? {
   is_worked = has(@hinted, step.tile)
   @hinted |= bit(step.tile)
   Hint { step, is_worked }
-}
-
-// Whether the erasure left no check with just one unknown.
-pub fn Repair.began_stalled(self) -> Bool {
-  claim result == is_stall(@start.threads(), @start.hidden)
-
-  @erased != 0 and not @evidence.checks.any(check => is_single(check.tiles & @erased))
-}
-
-// Whether no check has just one unknown now.
-pub fn Repair.is_stuck(self) -> Bool {
-  claim result == is_stuck(@evidence.threads(), @evidence.hidden)
-
-  not @evidence.checks.any(check => is_single(check.tiles & @evidence.hidden))
 }
 
 // The erased tiles that are unrecoverable.

@@ -35,13 +35,13 @@ spec fn lost_before(threads: [Tiles], erased: Tiles, end: Int) -> Tiles {
     | if is_lost(threads, erased, end - 1) { bit(end - 1) } else { 0 }
 }
 
-// No check has just one unknown.
-pub spec fn is_stuck(threads: [Tiles], unknowns: Tiles) -> Bool {
+// No check has just one unknown. That's a stall, unless there are no unknowns at all.
+pub spec fn is_stall_or_empty(threads: [Tiles], unknowns: Tiles) -> Bool {
   every thread in threads { not is_single(thread & unknowns) }
 }
 
 pub spec fn is_stall(threads: [Tiles], erased: Tiles) -> Bool {
-  erased != 0 and is_stuck(threads, erased)
+  erased != 0 and is_stall_or_empty(threads, erased)
 }
 
 pub spec fn is_allowed(row: Tiles, allowance: Int, erased: Tiles) -> Bool {
@@ -135,7 +135,7 @@ pub proof fn sums_with_one_more(masks: [Tiles], mask: Tiles) {
 }
 
 pub proof fn losses_are_stalls(threads: [Tiles], erased: Tiles) {
-  claim if lost_tiles(threads, erased) == erased { is_stuck(threads, erased) }
+  claim if lost_tiles(threads, erased) == erased { is_stall_or_empty(threads, erased) }
 
   prove every thread in threads {
     if lost_tiles(threads, erased) == erased { not is_single(thread & erased) }

@@ -137,18 +137,17 @@ pub spec fn Design.faces(self, evidence: Evidence) -> Bool {
     and is_worst(@round.row(), @threads, @round.erasures, evidence.hidden)
 }
 
-// Lights the tiles, and lets the opponent erase some.
+// What the player sees of this board after the opponent's erasure.
 pub fn Design.attack(self, board: Tiles) -> Evidence {
   proved require is_within(board, @round.row())
   claim 1 <= result.hidden.count_ones() <= @round.erasures
   claim is_within(result.hidden, @round.row())
   claim result.fits(board) and @faces(result)
 
-  erased = opponent.choose_erasure(@round.row(), @threads, @round.erasures)
-  observe(@round.row(), board, @threads, erased)
+  @erase(board, opponent.choose_erasure(@round.row(), @threads, @round.erasures))
 }
 
-// Lights the tiles, and erases those that a friend named or a replay repeats.
+// What the player sees of this board once these tiles are erased.
 pub fn Design.erase(self, board: Tiles, erased: Tiles) -> Evidence {
   proved require is_within(board, @round.row())
     and is_allowed(@round.row(), @round.erasures, erased)

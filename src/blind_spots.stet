@@ -1,6 +1,8 @@
 // Keeps track of the blind spots that are left as a search spares one tile after another.
-import ./tiles { Tiles, is_single, max_tiles }
-import ./weakness { is_sum_of, union_of }
+import ./echelon { Echelon }
+import ./evidence { Threads }
+import ./tiles { Tiles, are_lettered, is_single, is_within, max_tiles }
+import ./weakness { is_blind, is_sum_of, union_of }
 
 // Blind spots whose sums give all the others. Their union, `reach`, is every tile that can be lost.
 pub type BlindSpots {
@@ -12,9 +14,24 @@ pub type BlindSpots {
 
 pub spec fn BlindSpots.all(self) -> [Tiles] { @masks[..@count] }
 
-pub fn BlindSpots.of(masks: [Tiles]) -> BlindSpots {
-  proved require masks.size <= max_tiles
-  claim result.all() == masks
+// They add up to just the blind spots that the threads have among these tiles.
+pub spec fn BlindSpots.are_those_of(self, threads: [Tiles], among: Tiles) -> Bool {
+  every flip: Tiles {
+    is_sum_of(@all(), flip) == (is_blind(threads, flip) and is_within(flip, among))
+  }
+}
+
+// The blind spots that these threads have on the row.
+pub fn BlindSpots.of(row: Tiles, threads: Threads) -> BlindSpots {
+  proved require are_lettered(row)
+  claim result.are_those_of(threads, row)
+
+  masks = Echelon(threads, row).blind_spots()
+  prove every flip: Tiles {
+    is_sum_of(masks, flip) == (is_blind(threads, flip) and is_within(flip, row))
+  } by {
+    weakness.sums_are_blind(threads, row, masks, flip)
+  }
 
   var spots = BlindSpots {}
   for at, mask in masks {

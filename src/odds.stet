@@ -4,7 +4,6 @@
 // that have every `taken` tile and any of the `open` ones, and `spots` has the blind spots among
 // those.
 import ./blind_spots { BlindSpots }
-import ./echelon { Echelon }
 import ./evidence { Threads }
 import ./tiles { TileCount, Tiles, are_lettered, is_single, is_within, lowest, max_tiles }
 import ./weakness { is_allowed, is_blind, is_sum_of, lost_tiles }
@@ -79,14 +78,7 @@ pub fn by_size(row: Tiles, threads: Threads, allowance: TileCount) -> List<Odds>
   claim result.size == min(allowance, row.count_ones())
   claim every index, odds in result { odds.size == index + 1 and odds.are_exact(row, threads) }
 
-  masks = Echelon(threads, row).blind_spots()
-  spots = BlindSpots.of(masks)
-  prove every flip: Tiles {
-    is_sum_of(masks, flip) == (is_blind(threads, flip) and is_within(flip, row))
-  } by {
-    weakness.sums_are_blind(threads, row, masks, flip)
-  }
-
+  spots = BlindSpots.of(row, threads)
   var survived: Counts = [0; max_tiles + 1]
   count_survived(proof_only(threads), spots, 0, row, allowance, edit survived)
 

@@ -3,13 +3,12 @@
 // Both searches start with everything that's in `reach`, and decide on one tile at a time: it's
 // either `taken` or spared. Sparing a tile lets the player recover others, which drop out of reach
 // too, so a search visits few of the 2^26 masks.
-import ./echelon { Echelon }
 import ./evidence { Threads }
 import ./tiles {
   TileCount, Tiles, are_lettered, bit, has, is_single, is_within, lowest, max_tiles, members,
 }
 import ./weakness {
-  is_allowed, is_blind, is_stall, is_stall_or_empty, is_sum_of, is_worst, lost_tiles, union_of,
+  is_allowed, is_stall, is_stall_or_empty, is_sum_of, is_worst, lost_tiles, union_of,
 }
 import ./blind_spots { BlindSpots }
 
@@ -44,24 +43,17 @@ pub fn largest_loss(row: Tiles, threads: Threads, allowance: TileCount) -> Tiles
     }
   }
 
-  masks = Echelon(threads, row).blind_spots()
-  spots = BlindSpots.of(masks)
+  spots = BlindSpots.of(row, threads)
   var best: Tiles = 0
   search_losses(spots, 0, allowance, edit best)
 
-  prove every flip: Tiles {
-    is_sum_of(masks, flip) == (is_blind(threads, flip) and is_within(flip, row))
-  } by {
-    weakness.sums_are_blind(threads, row, masks, flip)
-  }
-
-  proof losses_are_real(threads, row, masks, best)
+  proof losses_are_real(threads, row, spots, best)
   prove every other: Tiles {
     if is_allowed(row, allowance, other) {
       lost_tiles(threads, other).count_ones() <= best.count_ones()
     }
   } by {
-    losses_are_searched(threads, row, masks, other)
+    losses_are_searched(threads, row, spots, other)
     tiles.parts_are_smaller(lost_tiles(threads, other), other)
   }
 

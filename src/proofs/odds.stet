@@ -2,9 +2,7 @@ part of odds
 
 // No tile is both taken and open, and the spots add up to just the blind spots among those tiles.
 spec fn is_search(threads: [Tiles], spots: BlindSpots, taken: Tiles, open: Tiles) -> Bool {
-  taken & open == 0 and are_lettered(open) and every flip: Tiles {
-    is_sum_of(spots.all(), flip) == (is_blind(threads, flip) and is_within(flip, taken | open))
-  }
+  taken & open == 0 and are_lettered(open) and spots.are_those_of(threads, taken | open)
 }
 
 // Each erasure either takes the tile or spares it.

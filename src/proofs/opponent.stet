@@ -11,12 +11,8 @@ spec fn can_lose(masks: [Tiles], loss: Tiles) -> Bool {
   }
 }
 
-proof fn losses_are_real(threads: [Tiles], row: Tiles, masks: [Tiles], loss: Tiles) {
-  require every flip: Tiles {
-    is_sum_of(masks, flip) == (is_blind(threads, flip) and is_within(flip, row))
-  }
-
-  require can_lose(masks, loss)
+proof fn losses_are_real(threads: [Tiles], row: Tiles, spots: BlindSpots, loss: Tiles) {
+  require spots.are_those_of(threads, row), can_lose(spots.all(), loss)
   claim is_within(loss, row) and lost_tiles(threads, loss) == loss
 
   tiles.within_tile_by_tile(loss, row)
@@ -24,13 +20,9 @@ proof fn losses_are_real(threads: [Tiles], row: Tiles, masks: [Tiles], loss: Til
   weakness.only_erased_tiles_are_lost(threads, loss)
 }
 
-proof fn losses_are_searched(threads: [Tiles], row: Tiles, masks: [Tiles], erased: Tiles) {
-  require every flip: Tiles {
-    is_sum_of(masks, flip) == (is_blind(threads, flip) and is_within(flip, row))
-  }
-
-  require is_within(erased, row)
-  claim can_lose(masks, lost_tiles(threads, erased))
+proof fn losses_are_searched(threads: [Tiles], row: Tiles, spots: BlindSpots, erased: Tiles) {
+  require spots.are_those_of(threads, row), is_within(erased, row)
+  claim can_lose(spots.all(), lost_tiles(threads, erased))
     and is_within(lost_tiles(threads, erased), erased)
 
   weakness.only_erased_tiles_are_lost(threads, erased)

@@ -1,3 +1,5 @@
+import ./model
+
 // The tiles that a list names, or none if it's refused as unreadable.
 pub fn tiles_in(list: Str) -> Tiles? {
   parsed = parse("tie {list}") catch :bad_tiles { return none }
@@ -38,7 +40,7 @@ test tiles_in {
 
 test "a set's letters read back as the same set" (mask: u32) {
   named = (mask & tiles.longest_row) | bit(max_tiles - 1)
-  expect tiles_in(tiles.run_together(named)) == named
+  expect tiles_in(model.spelled(named)) == named
 }
 
 test "the whole word and counts as a comma, in capitals or not" {

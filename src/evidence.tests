@@ -1,3 +1,18 @@
+import random
+import ./model
+
+// Some threads, a board and an erasure on a row of `count` tiles, and what the player sees of them.
+pub data Deal { count: Int, threads: List<Tiles>, board: Tiles, erased: Tiles, seen: Evidence }
+
+pub fn random_deal(edit rng: random.Rng, most_tiles: Int) -> Deal {
+  count = 1 + rng.below(most_tiles)
+  threads = model.random_threads(edit rng, count)
+  board = model.random_mask(edit rng, count)
+  erased = model.random_mask(edit rng, count) | model.random_mask(edit rng, count)
+  seen = observe(tiles.row_of(count), board, threads, erased)
+  Deal { count, threads, board, erased, seen }
+}
+
 // Tiles a and c are lit, the checks are abc and bcd, and b and c are erased.
 fn sample() -> Evidence { observe(0b1111, 0b0101, [0b0111, 0b1110], 0b0110) }
 

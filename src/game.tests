@@ -43,7 +43,7 @@ test "slide ties a copy at every step that fits, and cut takes just those named"
     Game([custom_level(Round { tiles: count, checks: 26, knots: 676, erasures: 1 })], 0, seed)
   last = rng.below(count)
   pattern = model.random_mask(edit rng, last) | (u32(1) << last)
-  _ = game.respond("slide {members(pattern).map(tile => letter(tile)).join("")}")
+  _ = game.respond("slide {model.spelled(pattern)}")
   copies = List.filled_by(count - last, step => pattern << step)
   expect game.design.threads == copies
 

@@ -87,9 +87,7 @@ fn wins_when_slid(level: Level, pattern: u32) -> Bool {
 }
 
 fn winners_among(level: Level, patterns: [u32]) -> List<Text> {
-  patterns
-    .filter(pattern => wins_when_slid(level, pattern))
-    .map(pattern => tiles.members(pattern).map(tile => tiles.letter(tile)).join(""))
+  patterns.filter(pattern => wins_when_slid(level, pattern)).map(pattern => model.spelled(pattern))
 }
 
 test "the tip of level 7 leaves six patterns, of which two win" {

@@ -1,5 +1,5 @@
 import random
-import ./evidence { observe }
+import ./evidence { Deal, observe, random_deal }
 import ./model { between, named_tiles }
 import ./tiles { row_of }
 
@@ -61,11 +61,8 @@ fn drawn_boards(report: Str) -> List<Tiles> {
 
 test "the tiles that a report names are those that its drawn boards dispute" (seed: u64) {
   var rng = random.new(seed)
-  count = 1 + rng.below(26)
-  threads = model.random_threads(edit rng, count)
-  board = model.random_mask(edit rng, count)
-  erased = model.random_mask(edit rng, count) | model.random_mask(edit rng, count)
-  repair = Repair(:opponent, observe(row_of(count), board, threads, erased))
+  Deal { threads, board, erased, seen, .. } = random_deal(edit rng, 26)
+  repair = Repair(:opponent, seen)
   report = of_defeat(repair, random_stakes(edit rng))
   boards = drawn_boards(report)
   lost = model.disputed(boards)

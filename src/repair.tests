@@ -1,7 +1,7 @@
 import random
-import ./evidence { observe }
+import ./evidence { Deal, observe, random_deal }
 import ./model
-import ./tiles { members, row_of }
+import ./tiles { members }
 
 // Tile a is lit, one check holds a and b, and none holds c.
 fn erasing(erased: Tiles) -> Repair { Repair(:opponent, observe(0b111, 0b001, [0b011], erased)) }
@@ -35,11 +35,8 @@ test "a hint is worked out the second time" {
 
 test "following the hints restores just what can be recovered" (seed: u64) {
   var rng = random.new(seed)
-  count = 1 + rng.below(8)
-  threads = model.random_threads(edit rng, count)
-  board = model.random_mask(edit rng, count)
-  erased = model.random_mask(edit rng, count) | model.random_mask(edit rng, count)
-  var repair = Repair(:opponent, observe(row_of(count), board, threads, erased))
+  Deal { count, threads, board, erased, seen } = random_deal(edit rng, 8)
+  var repair = Repair(:opponent, seen)
   while repair.hint() is some(hint) {
     expect repair.answer(hint.step.tile, hint.step.is_lit) is :right(_)
   }

@@ -1,15 +1,11 @@
 import random
-import ./evidence { observe }
+import ./evidence { Deal, observe, random_deal }
 import ./model
 import ./tiles { members, row_of }
 
 test "verdicts agree with trying every board" (seed: u64) {
   var rng = random.new(seed)
-  count = 1 + rng.below(8)
-  threads = model.random_threads(edit rng, count)
-  board = model.random_mask(edit rng, count)
-  erased = model.random_mask(edit rng, count) | model.random_mask(edit rng, count)
-  seen = observe(row_of(count), board, threads, erased)
+  Deal { count, threads, board, erased, seen } = random_deal(edit rng, 8)
   boards = model.lookalikes(count, threads, board, erased)
   lost = model.disputed(boards)
 

@@ -1,9 +1,8 @@
 import random
 import ./command
-import ./evidence { observe }
+import ./evidence { Deal, random_deal }
 import ./model { between, named_numbers, named_tiles }
 import ./repair { Repair }
-import ./tiles { row_of }
 
 // The tiles that are left when the checks with these numbers are added up by hand.
 fn mixed(threads: [Tiles], numbers: [Int]) -> Tiles {
@@ -14,11 +13,8 @@ fn mixed(threads: [Tiles], numbers: [Int]) -> Tiles {
 
 test "a player who works through a hint's words finds that each is true" (seed: u64) {
   var rng = random.new(seed)
-  count = 1 + rng.below(26)
-  threads = model.random_threads(edit rng, count)
-  board = model.random_mask(edit rng, count)
-  erased = model.random_mask(edit rng, count) | model.random_mask(edit rng, count)
-  var repair = Repair(:opponent, observe(row_of(count), board, threads, erased))
+  Deal { threads, board, seen, .. } = random_deal(edit rng, 26)
+  var repair = Repair(:opponent, seen)
   while repair.hint() is some(given) {
     hidden = repair.evidence.hidden
     pointer = hint(repair.evidence, given)
@@ -52,7 +48,8 @@ test "a list that's typed as the game writes it names just those tiles or checks
     named |= bit(index)
 
     // A picture of two boards runs the letters together.
-    for list in [tile_list(named), members(named).map(tile => letter(tile)).join("")] {
+    expect run_together(named) == model.spelled(named)
+    for list in [tile_list(named), model.spelled(named)] {
       expect command.parse("tie {list}") == :tying(:tie(named))
       expect command.parse("slide {list}") == :tying(:slide(named))
       expect command.parse("erase {list}") == :tying(:erase(named))

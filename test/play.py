@@ -26,9 +26,12 @@ CLIMBED = [
     55445647, 40553911, 51497269, 46684837, 21277847, 15403304, 64995687,
 ]
 
-# These are about six times slower. They're the extended Golay code, with y and z tied to a. It has
-# many blind spots, but for some allowances no loss of just that size to end the search early.
-GOLAY = [0b1_0100_1001_1111 << step for step in range(11)] + [(1 << 24) - 1, 1 << 24 | 1, 1 << 25 | 1]
+GOLAY_PATTERN = 0b1_0100_1001_1111  # abcdehkm, which wins level 8 when it's slid
+
+# These are about six times slower than CLIMBED. They're the extended Golay code, with y and z tied
+# to a. It has many blind spots, but for some allowances no loss of just that size to end the search
+# early.
+GOLAY = [GOLAY_PATTERN << step for step in range(11)] + [(1 << 24) - 1, 1 << 24 | 1, 1 << 25 | 1]
 
 # The search takes milliseconds. This is CPU time for a whole game, so a busy machine doesn't matter.
 MAX_CPU_SECONDS = 1
@@ -167,7 +170,7 @@ def check_known_odds():
     for size, (count, total, failure) in enumerate(zip(counts, totals, failures, strict=True), 1):
         line = f"Your threads survive {count} of {total} erasure{'s' * (total > 1)} of {size} tile{'s' * (size > 1)}."
         lines += textwrap.wrap(line + (f" Try erase {failure}." if failure else ""), 78)
-    odds = odds_on_the_longest_row([0b1_0100_1001_1111 << step for step in range(14)])
+    odds = odds_on_the_longest_row([GOLAY_PATTERN << step for step in range(14)])
     assert odds.splitlines() == lines, odds
 
 

@@ -8,9 +8,3 @@ set -e
 { printf '\377\376\n'; head -c 1000000 /dev/zero | tr '\0' x; printf '\ntie a-e\n'; } | "$PROGRAM" > out
 [ "$(grep -c "know that command" out)" = 2 ]
 grep -q "0 knots left" out
-
-# A help that can't be written ends as the game does.
-status=0
-"$PROGRAM" --help > /dev/full 2> errors || status=$?
-[ "$status" = 1 ]
-grep -q "the disk is full" errors

@@ -1,5 +1,6 @@
 import random
 import ./design { Round }
+import ./evidence { Evidence }
 import ./levels { custom_level, levels, levels_with_a_pattern, solutions }
 import ./model
 import ./tiles { letter }
@@ -12,7 +13,41 @@ fn Game.enter(edit self, lines: [Str]) -> Text {
   reply
 }
 
+// What the player can see of the repair that's going on.
+fn Game.shown(self) -> Evidence { (@repair else panic("no repair is going on")).evidence }
+
+// Gives each of these tiles the light that it has on this board, and returns all the replies.
+fn Game.answer_from(edit self, board: Tiles, erased: Tiles) -> Text {
+  var replies = ""
+  for tile in members(erased) {
+    replies.add(@respond("{words.shade(model.holds(board, tile))} {letter(tile)}"))
+  }
+
+  replies
+}
+
+// With this seed, the first board has only a and c lit among its first five tiles.
 fn at_level(number: Int) -> Game { Game(levels, number - 1, 1) }
+
+fn solution_lines(number: Int) -> List<Text> {
+  solution = solutions[number - 1]
+  verb = if solution.size == 1 { "slide" } else { "tie" }
+  solution.map(thread => "{verb} {thread}")
+}
+
+// A level's solution has been tied, and has just met the opponent.
+fn repairing_level(number: Int) -> Game {
+  var game = at_level(number)
+  for line in solution_lines(number) + ["go"] { _ = game.respond(line) }
+  game
+}
+
+fn custom_game(round: Round, seed: u64 = 1) -> Game { Game([custom_level(round)], 0, seed) }
+
+// A round with all the checks and thread that anyone could use.
+fn roomy_round(tiles: Int, erasures: Int) -> Round {
+  Round { tiles, checks: 26, knots: 676, erasures }
+}
 
 test "threads are drawn under the row, with the tiles that are still loose" {
   var game = at_level(3)
@@ -39,8 +74,7 @@ test "checks are cut by the numbers that they had when the line was typed" {
 test "slide ties a copy at every step that fits, and cut takes just those named" (seed: u64) {
   var rng = random.new(seed)
   count = 1 + rng.below(26)
-  var game =
-    Game([custom_level(Round { tiles: count, checks: 26, knots: 676, erasures: 1 })], 0, seed)
+  var game = custom_game(roomy_round(count, erasures: 1), seed)
   last = rng.below(count)
   pattern = model.random_mask(edit rng, last) | (u32(1) << last)
   _ = game.respond("slide {model.spelled(pattern)}")
@@ -62,8 +96,7 @@ test "the word and spends no knots, though a longer word that holds it does" {
   _ = game.enter(["tie band", "tie adn"])
   expect game.respond("tie and") == unreadable_tiles
   _ = game.respond("tie a,and,b")
-  expect game.respond(each("cut 1 and 1", "cut and"))
-    == "Name the checks by number, each once, as in 2 or 1 3.\n"
+  expect game.respond(each("cut 1 and 1", "cut and")) == unreadable_checks
   expect game.design.threads == [0b1011, 0b10_0000_0000_1011, 0b10_0000_0000_1001, 0b11]
   _ = game.respond("cut 1, 2 and 4")
   expect game.design.threads == [0b10_0000_0000_1001]
@@ -88,6 +121,7 @@ test "a round can be won with lists that have the word and" {
 }
 
 const one_answer_a_line = "Put each lit or dark on a line of its own.\n"
+const unreadable_checks = "Name the checks by number, each once, as in 2 or 1 3.\n"
 const unreadable_tiles = "Name the tiles by letter, as in abd or a-d.\n"
 
 test "two answers on one line are refused, and don't lose the repair" {
@@ -110,8 +144,7 @@ test "all and to aren't read as tiles, though other words are" {
   expect game.respond(each("tie ALL", "tie a to d", "slide a,to,d")) == unreadable_tiles
   _ = game.enter(["tie ot", "tie til", "tie darker"])
   expect game.design.threads.map(thread => model.spelled(thread)) == ["ot", "ilt", "adekr"]
-  expect game.respond(each("cut all", "cut 1 lit", "mix dark"))
-    == "Name the checks by number, each once, as in 2 or 1 3.\n"
+  expect game.respond(each("cut all", "cut 1 lit", "mix dark")) == unreadable_checks
 }
 
 test "a refused command says why, and changes nothing" {
@@ -201,22 +234,15 @@ test "level 6's tip is repeated, and asking for it doesn't use up level 7's firs
 }
 
 test "the tips of levels 1 to 6 and of a custom round are the same however often they're asked for" {
-  custom = custom_level(Round { tiles: 15, checks: 8, knots: 32, erasures: 4 })
+  custom = Round { tiles: 15, checks: 8, knots: 32, erasures: 4 }
   index = each(0..=6)
-  var game = if index == 6 { Game([custom], 0, 1) } else { Game(levels, index, 1) }
+  var game = if index == 6 { custom_game(custom) } else { Game(levels, index, 1) }
   first = game.respond("tip")
   for _ in 0..3 { expect game.respond("tip") == first }
 }
 
-// With this seed, the first board has only a and c lit among its first five tiles.
-fn repairing_level_one() -> Game {
-  var game = at_level(1)
-  _ = game.enter(["tie a-e", "go"])
-  game
-}
-
 test "the evidence is drawn along each thread" {
-  var game = repairing_level_one()
+  var game = repairing_level(1)
   expect game.respond("show") == """
 
               a b c d e
@@ -228,7 +254,7 @@ test "the evidence is drawn along each thread" {
 }
 
 test "a hint says where to look, and then gives the answer" {
-  var game = repairing_level_one()
+  var game = repairing_level(1)
   expect game.respond("hint") == "Look at check 1. Its only unknown is a.\n"
   expect game.respond("hint") == """
     Check 1 holds a, b, c, d and e, with an even number lit. Apart from a you can
@@ -238,21 +264,20 @@ test "a hint says where to look, and then gives the answer" {
 }
 
 test "a clean repair leads to the next level" {
-  var game = repairing_level_one()
+  var game = repairing_level(1)
   reply = game.respond("lit a")
   expect reply.contains("Patched!") and reply.contains("Level 2 of 8")
   expect game.prompt() == "weave> " and game.design.threads.is_empty()
 }
 
 test "a slip or giving up loses the round, and the threads are kept" {
-  var game = repairing_level_one()
+  var game = repairing_level(1)
   expect game.respond(each("dark a", "done")).contains("The opponent wins")
   expect game.level == 0 and game.prompt() == "weave> " and game.design.threads == [0b1_1111]
 }
 
 test "a slip still counts when the rest of the repair is right" {
-  var game = at_level(2)
-  _ = game.enter(["slide ab", "go"])
+  var game = repairing_level(2)
   expect game.respond("lit b").starts_with("That's a slip.")
   reply = game.respond("lit a")
   expect reply.starts_with("Yes, a is lit.") and reply.contains("You slipped on b.")
@@ -260,24 +285,22 @@ test "a slip still counts when the rest of the repair is right" {
 }
 
 test "one line can answer for several tiles, and hints go on after a slip" {
-  var game = at_level(6)
-  _ = game.enter(["tie afgh", "tie begh", "tie cefh", "tie defg", "go"])
+  var game = repairing_level(6)
   expect game.respond("dark eg").starts_with("Yes, e is dark.\nThat's a slip.")
   expect game.respond("hint") == "Look at check 1. Its only unknown is f.\n"
   expect game.respond("dark f").contains("You slipped on g.")
 }
 
 test "another try meets the same erasure, with new lights" {
-  var game = at_level(8)
-  _ = game.enter(["slide a-ehkm", "go"])
-  first = copy (game.repair else panic("go starts a repair")).evidence
+  var game = repairing_level(8)
+  first = game.shown()
   _ = game.enter(["done", "go"])
-  second = (game.repair else panic("go starts a repair")).evidence
+  second = game.shown()
   expect first.hidden == second.hidden and first.lit != second.lit
 }
 
 test "a mistyped repair changes nothing, and threads can't be retied during one" {
-  var game = repairing_level_one()
+  var game = repairing_level(1)
   expect game.respond("dark ab") == "You can already see b.\n"
   expect game.respond("dark af") == "There's no tile f.\n"
   expect game.respond("mix 2") == "There's no check 2.\n"
@@ -287,8 +310,7 @@ test "a mistyped repair changes nothing, and threads can't be retied during one"
 }
 
 test "a stall is broken by mixing checks" {
-  var game = at_level(6)
-  _ = game.enter(["tie afgh", "tie begh", "tie cefh", "tie defg", "go"])
+  var game = repairing_level(6)
   expect game.respond("hint")
     == "No check has just one unknown, but mixing 1 and 4 leaves only e.\n"
   expect game.respond("mix 1 4") == """
@@ -303,13 +325,13 @@ test "a stall is broken by mixing checks" {
 }
 
 test "a defeat by a stall says that no check had just one unknown" {
-  var game = at_level(6)
-  report = game.enter(["tie afgh", "tie begh", "tie cefh", "tie defg", "go", "done"])
+  var game = repairing_level(6)
+  report = game.respond("done")
   expect report.contains("Erasing e, f and g left no check with just one unknown")
 }
 
 test "a report says that the repair ended in a stall, unless it says that it began so" {
-  var game = Game([custom_level(Round { tiles: 4, checks: 4, knots: 10, erasures: 4 })], 0, 1)
+  var game = custom_game(Round { tiles: 4, checks: 4, knots: 10, erasures: 4 })
   _ = game.enter(["tie a", "tie bc", "tie cd", "tie bcd"])
   expect game.enter(["erase a-d", "lit a", "done"]).starts_with("""
     Your friend wins this one.
@@ -326,7 +348,7 @@ test "a report says that the repair ended in a stall, unless it says that it beg
 }
 
 test "a report says that the repair ended in a stall, even if another tile was lost" {
-  var game = Game([custom_level(Round { tiles: 5, checks: 3, knots: 7, erasures: 5 })], 0, 1)
+  var game = custom_game(Round { tiles: 5, checks: 3, knots: 7, erasures: 5 })
   expect game.enter(["tie ab", "tie bc", "tie abc", "erase a-d", "done"]).contains("""
     Boards 1 and 2: no thread touches d.
     At the end no check had just one unknown, so the way on was to mix checks.
@@ -347,7 +369,7 @@ test "a guess is answered with two boards, and so is the defeat" {
 }
 
 test "a note that would pass 78 columns goes under its board, for a guess and in a report" {
-  var game = Game([custom_level(Round { tiles: 26, checks: 20, knots: 60, erasures: 19 })], 0, 1)
+  var game = custom_game(Round { tiles: 26, checks: 20, knots: 60, erasures: 19 })
   for pair in "ab bc cd de ef fg gh hi jk kl lm mn no op pq qr rs".words() {
     _ = game.respond("tie {pair}")
   }
@@ -371,7 +393,7 @@ test "a note that would pass 78 columns goes under its board, for a guess and in
 }
 
 test "a note that names the whole of the longest row goes under its board" {
-  var game = Game([custom_level(Round { tiles: 26, checks: 26, knots: 60, erasures: 26 })], 0, 1)
+  var game = custom_game(Round { tiles: 26, checks: 26, knots: 60, erasures: 26 })
   expect game.enter(["slide ab", "go", "done"])
     .contains("\n          flips abcdefghijklmnopqrstuvwxyz\n")
 }
@@ -434,7 +456,7 @@ test "any play keeps to the round's terms, and gets a reply" (seed: u64) {
     erasures: 1 + rng.below(tiles),
   }
 
-  var game = Game([custom_level(round)], 0, seed)
+  var game = custom_game(round, seed)
   for _ in 0..40 {
     expect not game.respond(random_line(edit rng, round)).is_blank()
     expect game.design.threads.size <= round.checks
@@ -452,7 +474,7 @@ test "no line of any reply is wider than 78 columns" (seed: u64) {
   var rng = random.new(seed)
   count = if rng.chance(0.5) { 26 } else { 1 + rng.below(26) }
   round = Round { tiles: count, checks: 26, knots: 1 << 56, erasures: 1 + rng.below(26) }
-  var game = Game([custom_level(round)], 0, seed)
+  var game = custom_game(round, seed)
   game.design.tie(model.random_threads(edit rng, count))
   expect too_wide(game.opening()) == []
   for _ in 0..20 {
@@ -465,8 +487,7 @@ test "no line of a level's own text is wider than 78 columns" {
   index = each(0..levels.size)
   var game = Game(levels, index, 1)
   expect too_wide(game.opening()) == []
-  verb = if solutions[index].size == 1 { "slide" } else { "tie" }
-  for line in ["tip", "tip"] + solutions[index].map(thread => "{verb} {thread}") + ["go"] {
+  for line in ["tip", "tip"] + solution_lines(index + 1) + ["go"] {
     expect too_wide(game.respond(line)) == []
   }
 
@@ -492,8 +513,7 @@ fn random_list_line(edit rng: random.Rng, take words: List<Text>) -> Text {
 
 test "a list of tiles with lit, dark, all or to is refused, and changes nothing" (seed: u64) {
   var rng = random.new(seed)
-  round = Round { tiles: 26, checks: 26, knots: 676, erasures: 26 }
-  var game = Game([custom_level(round)], 0, seed)
+  var game = custom_game(roomy_round(26, erasures: 26), seed)
 
   // Any letter could be acted on, since there's thread to spare or every tile is erased.
   if rng.chance(0.5) { _ = game.enter(["slide a", "erase a-z"]) }
@@ -536,19 +556,15 @@ test "doing what a later tip says ties the same checks, whatever came before" (s
 test "a player who peeks at the lights still wins only with checks that survive" (seed: u64) {
   var rng = random.new(seed)
   count = 1 + rng.below(8)
-  round = Round { tiles: count, checks: 26, knots: 676, erasures: 1 + rng.below(min(count, 3)) }
+  round = roomy_round(count, erasures: 1 + rng.below(min(count, 3)))
   threads = model.random_threads(edit rng, count)
-  var game = Game([custom_level(round)], 0, seed)
+  var game = custom_game(round, seed)
   game.design.tie(threads)
 
   var lights = copy game.lights
   board = u32.wrap(lights.next())
   _ = game.respond("go")
-  var replies = ""
-  for tile in members((game.repair else panic("go starts a repair")).erased) {
-    replies.add(game.respond("{words.shade(model.holds(board, tile))} {letter(tile)}"))
-  }
-
+  replies = game.answer_from(board, game.shown().hidden)
   survives = model.unnoticed_flips(model.small_subsets(count, round.erasures), threads) == [0]
   expect replies.contains("Patched!") == survives and game.is_over == survives
   expect not replies.contains("slip")
@@ -646,7 +662,7 @@ test "threads that lose no tile to a friend are called strong enough only for th
 }
 
 fn allowing_more_than_the_row() -> Game {
-  Game([custom_level(Round { tiles: 3, checks: 3, knots: 5, erasures: 5 })], 0, 1)
+  custom_game(Round { tiles: 3, checks: 3, knots: 5, erasures: 5 })
 }
 
 test "a friend may erase the whole of a custom row, and only a friend's attack is rated" {
@@ -662,8 +678,7 @@ test "a friend may erase the whole of a custom row, and only a friend's attack i
 // A custom round on a short row, with some checks tied.
 fn random_game(edit rng: random.Rng) -> Game {
   count = 1 + rng.below(8)
-  round = Round { tiles: count, checks: 26, knots: 676, erasures: 1 + rng.below(count + 1) }
-  var game = Game([custom_level(round)], 0, rng.next())
+  var game = custom_game(roomy_round(count, erasures: 1 + rng.below(count + 1)), rng.next())
   game.design.tie(model.random_threads(edit rng, count))
   game
 }
@@ -687,9 +702,7 @@ test "a friend erases just the tiles named, from go's lights, and the round goes
     // The player peeks at the lights, so every answer is right.
     board = u32.wrap(lights.next()) & design.round.row()
     expect model.named_tiles(model.between(replies, "Your friend erases ", ".")) == erased
-    for tile in members(erased) {
-      replies.add(game.respond("{words.shade(model.holds(board, tile))} {letter(tile)}"))
-    }
+    replies.add(game.answer_from(board, erased))
 
     lost = model.disputed(model.lookalikes(count, design.threads, board, erased))
     expect replies.contains("You win this one") == (lost == 0) and not replies.contains("slip")
@@ -815,7 +828,7 @@ test "odds shows a failure just when the opponent takes a tile, and only then is
 }
 
 test "the latest repair's puzzle is kept until the level ends" {
-  var game = repairing_level_one()
+  var game = repairing_level(1)
   _ = game.enter(["done", "clear", "erase ab"])
   expect game.last_puzzle == Puzzle { rival: :opponent, board: 0b101, erased: 0b1 }
   _ = game.respond("erase c")
@@ -876,7 +889,7 @@ test "a friend's repair is replayed with the threads as they stand, and rated af
 }
 
 test "a custom round's repair is replayed, and a lost tile still can't be guessed" {
-  var game = Game([custom_level(Round { tiles: 4, checks: 2, knots: 6, erasures: 2 })], 0, 1)
+  var game = custom_game(Round { tiles: 4, checks: 2, knots: 6, erasures: 2 })
   opening = game.enter(["tie abc", "tie cd", "go"])
   report = game.respond("done")
   expect game.respond("again") == opening
@@ -931,17 +944,13 @@ test "a replay has the same puzzle whatever is retied, and only survivors win by
     threads = model.random_threads(edit rng, round.tiles)
     game.design.tie(threads)
     expect game.respond("again").lines().first() == opening.lines().first()
-    shown = copy (game.repair else panic("again starts a repair")).evidence
+    shown = game.shown()
     lookalikes = model.lookalikes(round.tiles, threads, board, erased)
     expect shown.hidden == erased and game.design.threads == threads
     expect model.subsets(round.tiles).filter(other => shown.fits(other)) == lookalikes
 
     // The player remembers the lights, so every answer is right.
-    var replies = ""
-    for tile in members(erased) {
-      replies.add(game.respond("{words.shade(model.holds(board, tile))} {letter(tile)}"))
-    }
-
+    var replies = game.answer_from(board, erased)
     if lookalikes.size > 1 { replies.add(game.respond("done")) }
     survives = model.unnoticed_flips(allowed, threads) == [0]
     expect replies.contains("Patched!") == (survives and not is_friend)

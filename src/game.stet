@@ -12,7 +12,7 @@ import ./turn { is_played }
 import ./weakness { is_allowed }
 import ./words { say }
 
-part game/tying
+part game/tying, game/tips
 
 // All that it takes to start a repair afresh. The board is the set of lit tiles, erased or not, so
 // it's kept out of the Repair, where a hint could read it.
@@ -57,14 +57,6 @@ spec fn moves_on_fairly(before: Game, typed: Command, after: Game) -> Bool {
   if has_moved_on(before, after) and typed is not :general(:skip | :quit) {
     before.repair is some(repair) and can_win_round(before.design, repair)
   }
-}
-
-// Each level starts with its first tip, and only a tip that's given counts as asking. It costs
-// nothing, and changes no threads or lights.
-spec fn keeps_track_of_tips(before: Game, typed: Command, after: Game) -> Bool {
-  gets_tip = before.repair is none and typed is :tying(:tip)
-  after.has_had_tip == (after.level == before.level and (before.has_had_tip or gets_tip))
-    and if gets_tip { identical(after, Game { ..before, has_had_tip: true }) }
 }
 
 // `go` faces the opponent, a friend erases just the tiles named, and `again` starts the latest
@@ -176,19 +168,6 @@ fn Game.run_general(edit self, action: General) -> Text {
       if @level == 0 { "" } else { words.way_back(@level + 1) }
     }
   }
-}
-
-fn Game.next_tip(edit self) -> Text {
-  // Nobody is handed an answer before the tip that warns of it.
-  claim if not old @has_had_tip { result == @levels[@level].tip }
-  claim if old @has_had_tip {
-    result == (@levels[@level].later_tip else @levels[@level].tip)
-  }
-
-  level = @levels[@level]
-  tip = if @has_had_tip and level.later_tip is some(later) { later } else { level.tip }
-  @has_had_tip = true
-  tip
 }
 
 fn Game.draw_lights(edit self) -> Tiles { u32.wrap(@lights.next()) & @design.round.row() }

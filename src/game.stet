@@ -1,4 +1,5 @@
-// The whole game as a value, which answers each line that the player types with text to print.
+// The whole game as a value, which answers each line that the player types with text to print. This
+// file hands each command to one of the parts in game/, and moves from level to level.
 import random
 import ./command { Command, General, Repairing, Tying }
 import ./design { Design }
@@ -69,7 +70,7 @@ pub fn Game.respond(edit self, line: Str) -> Text {
   claim if command.parse(line) fails _ { identical(self, old self) }
   claim if command.parse(line) returns :tying(:odds) { identical(self, old self) }
 
-  // Every command keeps the rules about rounds, tips, puzzles and repairs.
+  // Every command keeps these rules. The first is above, and each other is in the part it's about.
   claim if command.parse(line) returns typed { moves_on_fairly(old self, typed, self) }
   claim if command.parse(line) returns typed { keeps_track_of_tips(old self, typed, self) }
   claim if command.parse(line) returns typed { sets_the_right_puzzle(old self, typed, self) }

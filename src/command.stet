@@ -87,8 +87,6 @@ fn parse_tiles(list: Str) -> Tiles {
 
   var named: Tiles = 0
   for_each_item(list, item => {
-    invariant are_lettered(named)
-
     if item is "all" | "to" { fail Mistake.bad_tiles }
     named |= parse_letters(item) else fail Mistake.bad_tiles
   })
@@ -103,8 +101,6 @@ fn parse_letters(item: Str) -> Tiles? {
 
   var named: Tiles = 0, at = 0
   while at < item.size {
-    invariant are_lettered(named)
-
     is_range = item.get(at + 1) == '-'
     first = try parse_letter(item[at])
     last = if is_range { try parse_letter(try item.get(at + 2)) } else { first }

@@ -51,6 +51,8 @@ pub fn of_defeat(repair: Repair, stakes: Stakes) -> Text {
   twins = solver.all_twins(evidence)
   lost = disputed(twins)
   missed = evidence.hidden & ~lost
+
+  // The stall is chosen by these masks, while the claims speak of the boards that fit.
   prove (lost == 0) == twins.is_empty() by {
     if twins.size > 0 { prove has(lost, twins[0].disputed().trailing_zeros()) }
   }
@@ -58,6 +60,7 @@ pub fn of_defeat(repair: Repair, stakes: Stakes) -> Text {
   prove if missed != 0 { not evidence.disputes(missed.trailing_zeros()) }
   prove if missed != 0 { missed.trailing_zeros() < tiles.max_tiles }
   prove evidence.threads() == repair.start.threads()
+
   var report = if twins.is_empty() { "" } else { of_twins(evidence, twins) }
   report.add(of_stall(repair, lost, missed))
   if solver.next_step(evidence, evidence.hidden) is some(step) {

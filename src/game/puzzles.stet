@@ -28,7 +28,9 @@ spec fn sets_the_right_puzzle(before: Game, typed: Command, after: Game) -> Bool
   if before.repair is none and typed is :tying(action) {
     round = before.design.round
     match action {
-      :go => has_started(before, after, :opponent) and after.repair?.is_replay == false
+      :go => has_started(before, after, :opponent)
+        and after.repair is some(attack)
+        and attack.is_fresh_attack()
       :erase(named) if is_allowed(round.row(), round.erasures, named) =>
         has_started(before, after, :friend) and after.repair?.erased == named
       :again if before.last_puzzle is some(puzzle) => has_started(before, after, puzzle.rival)

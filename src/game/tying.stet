@@ -6,6 +6,7 @@ fn Game.run_tying(edit self, action: Tying) -> Text {
   proved require if action is :tie(named) | :slide(named) | :erase(named) { are_lettered(named) }
   claim not has_moved_on(old self, self)
   claim @has_had_tip == (old @has_had_tip or action is :tip)
+  claim if action is :odds { identical(self, old self) }
 
   // The puzzle keeps the very lights that were drawn, even those that no check remembers.
   claim every drawn: Tiles {

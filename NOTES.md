@@ -36,22 +36,21 @@
   no threads or lights. Those of levels 1 to 6 and of custom rounds are the same every time.
 - Only tiles are erased, never checks. The opponent doesn't look at the lights, so the same threads
   always meet the same erasure at `go`. Each `go` or `erase` has new lights, which aren't shown
-  before the erasure.
+  before the erasure, and `erase` gets those that `go` would have got.
 - When the opponent can take tiles for good, it erases nothing else. When it can neither take one
   nor stall me, it picks a tile at a time, so another erasure may have left fewer checks to start
   from.
-- A wrong answer is put right and explained, and the repair goes on, though it can't be won.
-  Hints and refused guesses cost nothing.
+- `lit` and `dark` are refused unless every tile that they name is erased. A slip is put right and
+  explained, and the repair goes on. Hints and refused guesses cost nothing.
+- A hint mixes checks only when none has just one unknown.
 - A repair that has only unrecoverable tiles left goes on until `done`.
 - A refused guess shows one pair of boards, and names the tiles that those two disagree about. The
   report of a defeat names every tile that's lost.
-- A stall isn't a defeat, since checks may be mixed. If I lose a repair that began with a stall, and
-  lost no tile for good, I'm told of it. If any other repair ends in a stall, with a tile that could
-  still be restored, its report says so just before "You could still have restored", even if other
-  tiles were lost for good.
-- A replay against the opponent may miss a weakness in threads that were retied. Win or lose, its
-  report then ends with the last line of the odds, which names an erasure that beats them. They're
-  never called "strong enough", except "for that erasure".
+- If I lose a repair that began with a stall, and lost no tile for good, I'm told of the stall. If
+  any other repair ends in one, with a tile that could still be restored, its report says so just
+  before "You could still have restored", even if other tiles were lost for good.
+- If I lose a repair but no tile for good, its report calls my threads "strong enough". It adds "for
+  that erasure" if the repair was a friend's, or another erasure would beat them.
 - Where a board's line would pass 78 columns, its whole "flips" note goes on the next line, starting
   under tile a.
 - Nothing is saved. The game exits with 0 at `quit`, at the end of its input or after the last

@@ -7,6 +7,7 @@ fn Game.run_tying(edit self, action: Tying) -> Text {
   claim not has_moved_on(old self, self)
   claim @has_had_tip == (old @has_had_tip or action is :tip)
   claim if action is :odds { identical(self, old self) }
+  claim if action is :tip { identical(self, Game { ..old self, has_had_tip: true }) }
 
   // The puzzle keeps the very lights that were drawn, even those that no check remembers.
   claim every drawn: Tiles {
